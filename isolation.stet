@@ -1,0 +1,3 @@
+// Tests whether a store isolates transactions as it claims.
+
+pub module
