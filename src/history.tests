@@ -1,0 +1,22 @@
+fn appending(pairs: [(Text, Int)]) -> Transaction<Text> {
+  Transaction { ops: pairs.map(((key, value)) => Op<Text>.append(key, value)), outcome: :committed }
+}
+
+test "transactions are numbered in the order that they're added" {
+  var history = History<Text>.new()
+  expect history.add(appending([("x", 1)])) == 0
+  expect history.add(appending([("y", 1), ("x", 2)])) == 1
+  expect history.append_of("x", 2) == OpId { transaction: 1, step: 1 }
+  expect history.append_of("y", 2) is none
+  expect history.op(OpId { transaction: 1, step: 0 }) is some(:append("y", 1))
+  expect history.op(OpId { transaction: 0, step: 1 }) is none
+  expect history.op(OpId { transaction: 2, step: 0 }) is none
+}
+
+test "a reused value is refused, and leaves no trace" {
+  var history = History<Text>.new()
+  history.add(Transaction { ..appending([("x", 1)]), outcome: each(Outcome.all) })
+  expect history.add(appending([("y", 7), ("x", 1)])) fails ReusedValue { value: 1, step: 1 }
+  expect history.add(appending([("y", 7), ("y", 7)])) fails ReusedValue { value: 7, step: 1 }
+  expect history.transactions.size == 1 and history.append_of("y", 7) is none
+}
