@@ -1,0 +1,113 @@
+// Makes up transactions for the user to run, and turns what came back into a history's entries.
+
+import ./history { Op, Outcome, Span, Transaction }
+
+// One operation for the store to run.
+pub type Request<K> = append(K, Int) | read(K)
+
+// A transaction that's yet to be run.
+pub data Plan<K: Owned> { requests: List<Request<K>> }
+
+pub type Positive = Int where it >= 1
+pub type Percent = Int where 0 <= it <= 100
+
+pub data Options {
+  // How many keys are in use at a time. With fewer, transactions collide more often.
+  live_keys: Positive = 8,
+  // Each transaction has from one to this many operations.
+  max_steps: Positive = 4,
+  read_percent: Percent = 50,
+  // A key is replaced by a fresh one after this many appends. With none, the keys never change, so
+  // the lists keep growing, and a history's size is quadratic in the number of transactions.
+  appends_per_key: Positive? = 32,
+}
+
+type LiveKey { number: Int, appends: Int = 0 }
+
+pub type Workload<K: Owned> {
+  key_of: fn(Int) -> K,
+  options: Options,
+  live: List<LiveKey>,
+  key_count: Size,
+  last_value: Int = 0,
+}
+
+// `key_of` makes the user's keys from the numbers 0, 1, 2 and so on. Values are unique across all
+// keys, so it may give the same key for several numbers.
+pub fn Workload.new(take key_of: fn(Int) -> K, options: Options = Options {}) -> Workload<K> {
+  live = List.filled_by(options.live_keys, number => LiveKey { number })
+  Workload { key_of, options, live, key_count: live.size }
+}
+
+// Returns the next transaction to run. `draw` supplies the random numbers, and is the only
+// source of chance.
+pub fn Workload.next(edit self, draw: fn() -> u64) -> Plan<K> {
+  var requests = List<Request<K>>()
+  for _ in 0..=below(draw(), @options.max_steps) {
+    slot = below(draw(), @live.size)
+    key = @key_of(@live[slot].number)
+    if below(draw(), 100) < @options.read_percent {
+      requests.push(:read(key))
+    } else {
+      @last_value += 1
+      requests.push(:append(key, @last_value))
+      @count_append(slot)
+    }
+  }
+
+  Plan { requests }
+}
+
+fn below(random: u64, limit: Positive) -> Int { Int(random % u64(limit)) }
+
+fn Workload.count_append(edit self, slot: Size) {
+  @live[slot].appends += 1
+  if @options.appends_per_key is some(limit) and @live[slot].appends >= limit {
+    @live[slot] = LiveKey { number: @key_count }
+    @key_count += 1
+  }
+}
+
+// Returns a transaction for each key so far, which only reads it. Run these last, once any faults
+// have healed, since they reveal the order of the appends that nothing else has read.
+pub fn Workload.final_reads(self) -> List<Plan<K>> {
+  List.filled_by(@key_count, number => Plan<K> { requests: [:read(@key_of(number))] })
+}
+
+// The lists that were reported can't be the answers to a transaction's reads.
+pub data WrongListCount { reads: Size, lists: Size }
+
+WrongListCount is Shown {
+  fn text(self) -> Text {
+    "a transaction with {@reads.with_noun("read", "reads")} can't have returned "
+      + @lists.with_noun("list", "lists")
+  }
+}
+
+// Pairs the requests with the lists that its reads returned, in order. If it didn't
+// commit, its last reads may have gone unanswered, and they're left out. Every append is kept,
+// since one that got no answer may still have reached the store.
+pub fn Plan.observed<K: Copy + Owned>(
+  self,
+  lists: [List<Int>],
+  outcome: Outcome,
+  span: Span? = none,
+) -> Transaction<K> fails WrongListCount {
+  reads = @requests.count(request => request is :read(_))
+  if lists.size > reads or (outcome is :committed and lists.size < reads) {
+    fail WrongListCount { reads, lists: lists.size }
+  }
+
+  var ops = List<Op<K>>(), answered = 0
+  for request in @requests {
+    match request {
+      :append(key, value) => ops.push(:append(key, value))
+      :read(key) => if lists.get(answered) is some(list) {
+        ops.push(:read(key, list))
+        answered += 1
+      }
+    }
+  }
+
+  Transaction { ops, outcome, span }
+}

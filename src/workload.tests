@@ -1,0 +1,76 @@
+import random
+
+fn name_of(number: Int) -> Text { "key {number}" }
+
+fn generate(seed: u64, options: Options, count: Size) -> List<Plan<Text>> {
+  var workload = Workload<Text>.new(name_of, options), rng = random.new(seed)
+  List.filled_by(count, _ => workload.next(() => rng.next()))
+}
+
+test "the random numbers alone decide the transactions" (seed: u64) {
+  expect generate(seed, Options {}, 50) == generate(seed, Options {}, 50)
+  expect generate(seed, Options {}, 50) != generate(seed +% 1, Options {}, 50)
+}
+
+type Small = Int where 1 <= it <= 6
+
+test "any numbers give unique values, within the options' limits" (
+  numbers: List<u64>,
+  live_keys: Small,
+  max_steps: Small,
+  limit: Small,
+  read_percent: Percent,
+) {
+  options = Options { live_keys, max_steps, read_percent, appends_per_key: limit }
+  var workload = Workload<Text>.new(name_of, options), left = Deque.of(numbers)
+  var values = Set<Int>(), appends = Map<Text, Int>()
+  for _ in 0..40 {
+    requests = workload.next(() => left.pop_front() else u64.max_value()).requests
+    expect 1 <= requests.size <= max_steps
+    for request in requests {
+      :append(key, value) = request else continue
+      expect not values.has(value)
+      values.add(value)
+      appends.increment(key)
+    }
+  }
+
+  expect appends.all((_, count) => count <= limit)
+  expect appends.all((key, _) => workload.final_reads().has(Plan { requests: [:read(key)] }))
+}
+
+test "the share of reads follows the option" {
+  (read_percent, least, most) = each((0, 0, 0), (30, 250, 350), (100, 1000, 1000))
+  transactions = generate(1, Options { max_steps: 1, read_percent }, 1000)
+  expect least <= transactions.count(plan => plan.requests[0] is :read(_)) <= most
+}
+
+test "without a limit on appends, the keys never change" {
+  var keys = Set<Text>()
+  for plan in generate(1, Options { live_keys: 2, appends_per_key: none }, 500) {
+    for request in plan.requests {
+      match request {
+        :append(key, _) | :read(key) => keys.add(key)
+      }
+    }
+  }
+
+  expect keys.keys().sorted() == ["key 0", "key 1"]
+}
+
+const sample = Plan<Int> { requests: [:read(7), :append(7, 2), :read(8), :append(8, 3)] }
+
+test "each read is paired with its list" {
+  transaction = sample.observed([[1], []], :committed)
+  expect transaction.ops == [:read(7, [1]), :append(7, 2), :read(8, []), :append(8, 3)]
+}
+
+test "a transaction that was cut short keeps all of its appends" {
+  transaction = sample.observed([[1]], each(Outcome.aborted, Outcome.timed_out))
+  expect transaction.ops == [:read(7, [1]), :append(7, 2), :append(8, 3)]
+}
+
+test "lists that don't match the reads are refused" {
+  expect sample.observed([[1]], :committed) fails WrongListCount { reads: 2, lists: 1 }
+  expect sample.observed([[], [], []], :aborted) fails WrongListCount { reads: 2, lists: 3 }
+}
