@@ -1,0 +1,147 @@
+// What can go wrong, and the evidence for it. Evidence only points into the history, so it holds
+// nothing that a reader would have to take on trust.
+
+import ./history { OpId }
+
+// Each level promises all that the ones before it do.
+pub type Level = read_committed | snapshot_isolation | serializable | strict_serializable
+
+pub fn Level.is_at_least(self, other: Level) -> Bool { Int(self) >= Int(other) }
+
+// An anomaly's level is the weakest that forbids it.
+pub table Kind              | level: Level {
+  garbage_read              | :read_committed
+  duplicate_value           | :read_committed
+  aborted_read              | :read_committed
+  intermediate_read         | :read_committed
+  future_read               | :read_committed
+  missed_own_append         | :read_committed
+  reordered_appends         | :read_committed
+  incompatible_order        | :read_committed
+  write_cycle               | :read_committed
+  circular_information_flow | :read_committed
+  lost_update               | :snapshot_isolation
+  read_skew                 | :snapshot_isolation
+  long_fork                 | :snapshot_isolation
+  write_skew                | :serializable
+  stale_read                | :strict_serializable
+  time_travel               | :strict_serializable
+}
+
+pub data Anomaly { kind: Kind, witness: Witness }
+
+// `sightings` has an entry for each timed-out transaction that the evidence needs to have
+// committed.
+pub data Witness { evidence: Evidence, sightings: Map<Size, Sighting> = Map() }
+
+// A committed transaction read this append, so the transaction that made it committed too.
+pub data Sighting { read: OpId, append: OpId }
+
+// Either one read is impossible by itself, or each transaction in a cycle has to precede the next.
+pub type Evidence = bad_read(read: OpId, flaw: Flaw) | cycle(List<Dependency>)
+
+// What's wrong with a read's list. Each OpId is an append to the key that was read.
+pub type Flaw =
+  // It has a value that nobody appended.
+  | garbage(value: Int)
+  | duplicate(value: Int)
+  // It has an append whose transaction aborted.
+  | aborted(append: OpId)
+  // It has one of another transaction's appends, and lacks another.
+  | partial(seen: OpId, missed: OpId)
+  // It has an append that the reader hadn't made yet.
+  | future(append: OpId)
+  // It lacks an append that the reader had made.
+  | own_missing(append: OpId)
+  // It has `first` before `second`, though one transaction made them in the other order, or though
+  // `first` is the reader's own and `second` isn't.
+  | reordered(first: OpId, second: OpId)
+
+// Why one transaction, the source, has to precede another, the target.
+pub type Dependency =
+  // The target read the source's append (wr, in Adya's terms).
+  | saw(read: OpId, append: OpId)
+  // A read has the source's append, and the target's comes later or not at all (ww).
+  | appended_before(read: OpId, first: OpId, second: OpId)
+  // The source's read lacks the target's append (rw).
+  | missed(read: OpId, append: OpId)
+  // The same, and the source appended to that key too.
+  | overwrote(read: OpId, append: OpId, own: OpId)
+  // The source's commit was acknowledged before the target began.
+  | finished_before(source: Size, target: Size)
+
+pub fn Dependency.source(self) -> Size {
+  match self {
+    :saw(_, op) | :appended_before(_, op, _) | :missed(op, _) | :overwrote(op, _, _) =>
+      op.transaction
+    :finished_before(source, _) => source
+  }
+}
+
+pub fn Dependency.target(self) -> Size {
+  match self {
+    :saw(op, _) | :appended_before(_, _, op) | :missed(_, op) | :overwrote(_, op, _) =>
+      op.transaction
+    :finished_before(_, target) => target
+  }
+}
+
+// The transaction whose read shows the dependency.
+pub fn Dependency.reader(self) -> Size? {
+  match self {
+    :saw(op, _) | :appended_before(op, _, _) | :missed(op, _) | :overwrote(op, _, _) =>
+      op.transaction
+    :finished_before(_, _) => none
+  }
+}
+
+// The name of what this evidence shows, if it's true.
+pub fn Evidence.kind(self) -> Kind {
+  match self {
+    :bad_read(_, flaw) => kind_of_flaw(flaw)
+    :cycle(cycle) => kind_of_cycle(cycle)
+  }
+}
+
+table kind_of_flaw(flaw: Flaw) -> Kind {
+  :garbage(_)      => :garbage_read
+  :duplicate(_)    => :duplicate_value
+  :aborted(_)      => :aborted_read
+  :partial(_, _)   => :intermediate_read
+  :future(_)       => :future_read
+  :own_missing(_)  => :missed_own_append
+  :reordered(_, _) => :reordered_appends
+}
+
+pub fn kind_of_cycle(cycle: [Dependency]) -> Kind {
+  misses = cycle.count(step => step is :missed(_, _))
+  has_overwrite = cycle.any(step => step is :overwrote(_, _, _))
+  if cycle.any(step => step is :finished_before(_, _)) {
+    return if misses > 0 or has_overwrite { :stale_read } else { :time_travel }
+  }
+
+  if has_two_misses_in_a_row(cycle) { return :write_skew }
+  if misses > 1 { return :long_fork }
+  if misses == 1 { return :read_skew }
+  if has_overwrite { return :lost_update }
+  if cycle.any(step => step is :saw(_, _)) { return :circular_information_flow }
+  if is_one_pair_in_both_orders(cycle) { :incompatible_order } else { :write_cycle }
+}
+
+// These are the only cycles that snapshot isolation allows.
+fn has_two_misses_in_a_row(cycle: [Dependency]) -> Bool {
+  for at, step in cycle {
+    if step is :missed(_, _) and cycle[after(at, cycle.size)] is :missed(_, _) { return true }
+  }
+
+  false
+}
+
+// The position that follows `at` in a cycle.
+pub fn after(at: Size, size: Size) -> Size {
+  if at + 1 < size { at + 1 } else { 0 }
+}
+
+fn is_one_pair_in_both_orders(cycle: [Dependency]) -> Bool {
+  cycle is [:appended_before(_, a, b), :appended_before(_, c, d)] and a == d and b == c
+}
