@@ -2,7 +2,9 @@
 
 pub module
 
+import ./src/anomaly
 import ./src/history
+import ./src/verify as verifier
 import ./src/workload
 
 pub type History<K: Key + Copy + Owned> = history.History<K>
@@ -20,3 +22,18 @@ pub type Percent = workload.Percent
 pub type Plan<K: Owned> = workload.Plan<K>
 pub type Request<K> = workload.Request<K>
 pub type WrongListCount = workload.WrongListCount
+
+pub type Level = anomaly.Level
+pub type Anomaly = anomaly.Anomaly
+pub type Kind = anomaly.Kind
+pub type Witness = anomaly.Witness
+pub type Sighting = anomaly.Sighting
+pub type Evidence = anomaly.Evidence
+pub type Flaw = anomaly.Flaw
+pub type Dependency = anomaly.Dependency
+
+// Whether the history bears out an anomaly's witness, and the witness shows the kind that's named.
+// It uses nothing of the search, and takes any anomaly, however it was made.
+pub fn verify<K: Key + Copy + Owned>(history: History<K>, accusation: Anomaly) -> Bool {
+  verifier.verify(history, accusation)
+}

@@ -37,8 +37,14 @@ pub data Witness { evidence: Evidence, sightings: Map<Size, Sighting> = Map() }
 // A committed transaction read this append, so the transaction that made it committed too.
 pub data Sighting { read: OpId, append: OpId }
 
-// Either one read is impossible by itself, or each transaction in a cycle has to precede the next.
-pub type Evidence = bad_read(read: OpId, flaw: Flaw) | cycle(List<Dependency>)
+pub type Evidence =
+  // One read is impossible by itself.
+  | bad_read(read: OpId, flaw: Flaw)
+  // Two reads disagree about which of two appends came first. Each has the append that's named with
+  // it, and has the other later or not at all.
+  | disagreement(read: OpId, append: OpId, other_read: OpId, other_append: OpId)
+  // Each transaction has to precede the next, and the last has to precede the first.
+  | cycle(List<Dependency>)
 
 // What's wrong with a read's list. Each OpId is an append to the key that was read.
 pub type Flaw =
@@ -56,6 +62,8 @@ pub type Flaw =
   // It has `first` before `second`, though one transaction made them in the other order, or though
   // `first` is the reader's own and `second` isn't.
   | reordered(first: OpId, second: OpId)
+  // It has `between` between two appends of another transaction.
+  | interleaved(first: OpId, between: OpId, last: OpId)
 
 // Why one transaction, the source, has to precede another, the target.
 pub type Dependency =
@@ -99,18 +107,20 @@ pub fn Dependency.reader(self) -> Size? {
 pub fn Evidence.kind(self) -> Kind {
   match self {
     :bad_read(_, flaw) => kind_of_flaw(flaw)
+    :disagreement(_, _, _, _) => :incompatible_order
     :cycle(cycle) => kind_of_cycle(cycle)
   }
 }
 
 table kind_of_flaw(flaw: Flaw) -> Kind {
-  :garbage(_)      => :garbage_read
-  :duplicate(_)    => :duplicate_value
-  :aborted(_)      => :aborted_read
-  :partial(_, _)   => :intermediate_read
-  :future(_)       => :future_read
-  :own_missing(_)  => :missed_own_append
-  :reordered(_, _) => :reordered_appends
+  :garbage(_)           => :garbage_read
+  :duplicate(_)         => :duplicate_value
+  :aborted(_)           => :aborted_read
+  :partial(_, _)        => :intermediate_read
+  :future(_)            => :future_read
+  :own_missing(_)       => :missed_own_append
+  :reordered(_, _)      => :reordered_appends
+  :interleaved(_, _, _) => :write_cycle
 }
 
 pub fn kind_of_cycle(cycle: [Dependency]) -> Kind {
@@ -124,8 +134,7 @@ pub fn kind_of_cycle(cycle: [Dependency]) -> Kind {
   if misses > 1 { return :long_fork }
   if misses == 1 { return :read_skew }
   if has_overwrite { return :lost_update }
-  if cycle.any(step => step is :saw(_, _)) { return :circular_information_flow }
-  if is_one_pair_in_both_orders(cycle) { :incompatible_order } else { :write_cycle }
+  if cycle.any(step => step is :saw(_, _)) { :circular_information_flow } else { :write_cycle }
 }
 
 // These are the only cycles that snapshot isolation allows.
@@ -140,8 +149,4 @@ fn has_two_misses_in_a_row(cycle: [Dependency]) -> Bool {
 // The position that follows `at` in a cycle.
 pub fn after(at: Size, size: Size) -> Size {
   if at + 1 < size { at + 1 } else { 0 }
-}
-
-fn is_one_pair_in_both_orders(cycle: [Dependency]) -> Bool {
-  cycle is [:appended_before(_, a, b), :appended_before(_, c, d)] and a == d and b == c
 }

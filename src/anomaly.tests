@@ -1,28 +1,25 @@
-fn op(transaction: Size, step: Size = 0) -> OpId { OpId { transaction, step } }
+import ./notation { op }
 
 // A cycle's name depends only on the shape of its dependencies, so these needn't join up.
 const wr = Dependency.saw(op(1), op(0))
 const ww = Dependency.appended_before(op(2), op(0), op(1))
-const ww_reversed = Dependency.appended_before(op(3), op(1), op(0))
-const ww_on_another_key = Dependency.appended_before(op(3), op(1, 1), op(0, 1))
 const rw = Dependency.missed(op(0), op(1))
 const overwrite = Dependency.overwrote(op(0), op(1), op(0, 1))
 const real_time = Dependency.finished_before(0, 1)
 
 test kind_of_cycle {
-  [ww, ww_reversed]       => :incompatible_order
-  [ww, ww_on_another_key] => :write_cycle
-  [ww, wr]                => :circular_information_flow
-  [overwrite, overwrite]  => :lost_update
-  [ww, overwrite]         => :lost_update
-  [wr, rw]                => :read_skew
-  [overwrite, rw]         => :read_skew
-  [wr, rw, wr, rw]        => :long_fork
-  [rw, rw]                => :write_skew
-  [rw, wr, rw]            => :write_skew
-  [real_time, rw]         => :stale_read
-  [real_time, overwrite]  => :stale_read
-  [real_time, wr]         => :time_travel
+  [ww, ww]               => :write_cycle
+  [ww, wr]               => :circular_information_flow
+  [overwrite, overwrite] => :lost_update
+  [ww, overwrite]        => :lost_update
+  [wr, rw]               => :read_skew
+  [overwrite, rw]        => :read_skew
+  [wr, rw, wr, rw]       => :long_fork
+  [rw, rw]               => :write_skew
+  [rw, wr, rw]           => :write_skew
+  [real_time, rw]        => :stale_read
+  [real_time, overwrite] => :stale_read
+  [real_time, wr]        => :time_travel
 }
 
 test "every sample leads from transaction 0 to transaction 1" {

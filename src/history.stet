@@ -17,6 +17,11 @@ pub data Transaction<K> { ops: List<Op<K>>, outcome: Outcome, span: Span? = none
 // A transaction's position in the history, and an operation's position in that transaction.
 pub data OpId { transaction: Size, step: Size }
 
+// Whether this comes before another operation in the same transaction.
+pub fn OpId.is_earlier_step(self, other: OpId) -> Bool {
+  @transaction == other.transaction and @step < other.step
+}
+
 // Every transaction that was sent to a store whose lists began empty, in any order.
 pub type History<K: Key + Copy + Owned> {
   pub readonly transactions: List<Transaction<K>> = [],
@@ -49,6 +54,11 @@ pub fn History.add(edit self, take transaction: Transaction<K>) -> ignorable Siz
   for pair, id in added { @appends[pair] = id }
   @transactions.push(transaction)
   number
+}
+
+// Returns how a transaction ended, or none if the history has no such transaction.
+pub fn History.outcome(self, transaction: Size) -> Outcome? {
+  (try @transactions.get(transaction)).outcome
 }
 
 // Returns the operation at a position, or none if the history has no such position.

@@ -1,0 +1,38 @@
+// A short way to write histories in tests.
+import ./history { History, Op, OpId, Outcome, Span, Transaction }
+
+// Transactions are separated by semicolons. In each, "x+1" appends 1 to x, "x=1,2" reads x as
+// [1, 2], and "3..5" is a span. A transaction commits unless it says "aborted" or "timed_out".
+pub fn history_of(text: Str) -> History<Text> {
+  var history = History<Text>.new()
+  for part in text.split(';') {
+    history.add(transaction_of(part)) catch e { panic("a test's history is wrong: {e}") }
+  }
+
+  history
+}
+
+fn transaction_of(text: Str) -> Transaction<Text> {
+  var transaction = Transaction<Text> { ops: [], outcome: :committed }
+  for word in text.words() {
+    if Outcome.from_name(word) is some(outcome) {
+      transaction.outcome = outcome
+    } else if word.cut_text("..") is (started, some(finished)) {
+      transaction.span = Span { started: number(started), finished: number(finished) }
+    } else if word.cut('+') is (key, some(value)) {
+      transaction.ops.push(:append(key, number(value)))
+    } else {
+      (key, some(values)) = word.cut('=') else panic("a test's history has an unknown word")
+      list = if values.is_empty() { List<Int>() } else { values.split(',').map(number) }
+      transaction.ops.push(:read(key, list))
+    }
+  }
+
+  transaction
+}
+
+fn number(text: Str) -> Int {
+  text.to_int() else panic("a test's history has a bad number")
+}
+
+pub fn op(transaction: Size, step: Size = 0) -> OpId { OpId { transaction, step } }

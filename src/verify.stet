@@ -1,0 +1,150 @@
+// Checks a witness against a history. It shares nothing with the search that finds witnesses, so
+// a mistake there can't lead to a false accusation.
+
+import ./anomaly { Anomaly, Dependency, Flaw, Witness, after }
+import ./history { History, OpId }
+
+// Whether the history bears out the witness, and the witness shows the kind of anomaly that's
+// named. It takes any anomaly, however it was made.
+pub fn verify<K: Key + Copy + Owned>(history: History<K>, anomaly: Anomaly) -> Bool {
+  witness = anomaly.witness
+  anomaly.kind == witness.evidence.kind() and match witness.evidence {
+    :bad_read(read, flaw) =>
+      surely_committed(history, witness, read.transaction) and has_flaw(history, read, flaw)
+    :disagreement(read, append, other_read, other_append) => surely_committed(
+      history, witness, read.transaction,
+    )
+      and surely_committed(history, witness, other_read.transaction)
+      and shows_order(history, read, append, other_append)
+      and shows_order(history, other_read, other_append, append)
+    :cycle(cycle) => is_cycle(history, witness, cycle)
+  }
+}
+
+fn surely_committed<K: Key + Copy + Owned>(
+  history: History<K>,
+  witness: Witness,
+  transaction: Size,
+) -> Bool {
+  if history.outcome(transaction) == :committed { return true }
+  sighting = witness.sightings.get(transaction) else return false
+  sighting.append.transaction == transaction
+    and history.outcome(sighting.read.transaction) == :committed
+    and sees(history, sighting.read, sighting.append)
+}
+
+fn has_flaw<K: Key + Copy + Owned>(history: History<K>, read: OpId, flaw: Flaw) -> Bool {
+  some(:read(key, list)) = history.op(read) else return false
+  match flaw {
+    :garbage(value) => list.has(value) and history.append_of(key, value) is none
+    :duplicate(value) => list.find(value) is some(at) and list[at + 1..].has(value)
+    :aborted(append) =>
+      sees(history, read, append) and history.outcome(append.transaction) == :aborted
+    :partial(seen, missed) => sees(history, read, seen)
+      and misses(history, read, missed)
+      and seen.transaction == missed.transaction
+      and seen.transaction != read.transaction
+    :future(append) => sees(history, read, append) and read.is_earlier_step(append)
+    :own_missing(append) => misses(history, read, append) and append.is_earlier_step(read)
+    :reordered(first, second) => {
+      is_after_own =
+        first.transaction == read.transaction and second.transaction != read.transaction
+      sees_first(history, read, first, second)
+        and sees(history, read, second)
+        and (second.is_earlier_step(first) or is_after_own)
+    }
+    :interleaved(first, between, last) => sees_first(history, read, first, between)
+      and sees_first(history, read, between, last)
+      and sees(history, read, last)
+      and first.transaction == last.transaction
+      and between.transaction != first.transaction
+  }
+}
+
+fn is_cycle<K: Key + Copy + Owned>(
+  history: History<K>,
+  witness: Witness,
+  cycle: [Dependency],
+) -> Bool {
+  for at, dependency in cycle {
+    if dependency.target() != cycle[after(at, cycle.size)].source() { return false }
+    if not is_binding(history, witness, dependency) { return false }
+  }
+
+  not cycle.is_empty()
+}
+
+// A dependency only counts between two transactions that committed, and on the word of a third that
+// did, or of one of those two. The target is checked as the source of the next one in the cycle.
+fn is_binding<K: Key + Copy + Owned>(
+  history: History<K>,
+  witness: Witness,
+  dependency: Dependency,
+) -> Bool {
+  dependency.source() != dependency.target()
+    and surely_committed(history, witness, dependency.source())
+    and surely_committed(history, witness, dependency.reader() else dependency.source())
+    and is_shown(history, dependency)
+}
+
+fn is_shown<K: Key + Copy + Owned>(history: History<K>, dependency: Dependency) -> Bool {
+  match dependency {
+    :saw(read, append) => sees(history, read, append)
+    :appended_before(read, first, second) => shows_order(history, read, first, second)
+    :missed(read, append) => misses(history, read, append)
+    :overwrote(read, append, own) => misses(history, read, append)
+      and own.transaction == read.transaction
+      and pair(history, read, own) is not none
+    :finished_before(source, target) => finished_before(history, source, target)
+  }
+}
+
+// A transaction that timed out may commit at any later time, so it never counts as finished.
+fn finished_before<K: Key + Copy + Owned>(history: History<K>, source: Size, target: Size) -> Bool {
+  earlier = history.transactions.get(source) else return false
+  later = history.transactions.get(target) else return false
+  earlier.outcome is :committed
+    and earlier.span is some(first)
+    and later.span is some(second)
+    and first.finished < second.started
+}
+
+// The list that a read returned and the value that an append added, if they're of the same key.
+fn pair<K: Key + Copy + Owned>(history: History<K>, read: OpId, append: OpId) -> ([Int], Int)? {
+  from history
+
+  :read(read_key, list) = try history.op(read) else return none
+  :append(key, value) = try history.op(append) else return none
+  if key == read_key { (list[..], value) } else { none }
+}
+
+fn sees<K: Key + Copy + Owned>(history: History<K>, read: OpId, append: OpId) -> Bool {
+  pair(history, read, append) is some((list, value)) and list.has(value)
+}
+
+fn misses<K: Key + Copy + Owned>(history: History<K>, read: OpId, append: OpId) -> Bool {
+  pair(history, read, append) is some((list, value)) and not list.has(value)
+}
+
+// Whether a read has `first`, with no `second` up to that point.
+fn sees_first<K: Key + Copy + Owned>(
+  history: History<K>,
+  read: OpId,
+  first: OpId,
+  second: OpId,
+) -> Bool {
+  (list, first_value) = pair(history, read, first) else return false
+  (_, second_value) = pair(history, read, second) else return false
+  list.find(first_value) is some(at) and not list[..=at].has(second_value)
+}
+
+// Whether a read shows that `first` was committed ahead of `second`. A reader sees its own appends
+// before they're committed, so those show nothing.
+fn shows_order<K: Key + Copy + Owned>(
+  history: History<K>,
+  read: OpId,
+  first: OpId,
+  second: OpId,
+) -> Bool {
+  sees_first(history, read, first, second) and first.transaction != read.transaction
+}

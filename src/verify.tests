@@ -1,0 +1,82 @@
+import ./anomaly { Evidence, Kind, Sighting }
+import ./notation { history_of, op }
+
+fn accepts(text: Str, evidence: Evidence, sightings: [Sighting] = []) -> Bool {
+  witness = Witness { evidence, sightings: Map.of(sightings, it => (it.append.transaction, it)) }
+  verify(history_of(text), Anomaly { kind: evidence.kind(), witness })
+}
+
+// The read is the first step of the first transaction.
+fn shows_flaw(text: Str, flaw: Flaw) -> Bool { accepts(text, :bad_read(op(0), flaw)) }
+
+test shows_flaw {
+  "x=1; y+1", :garbage(1)                                         => true
+  "x=1; x+1 timed_out", :garbage(1)                               => false
+  "x=1 aborted", :garbage(1)                                      => false
+  "x=1 timed_out", :garbage(1)                                    => false
+  "x=1,1; x+1", :duplicate(1)                                     => true
+  "x=1,2; x+1 x+2", :duplicate(1)                                 => false
+  "x=1; x+1 aborted", :aborted(op(1))                             => true
+  "x=1; x+1 timed_out", :aborted(op(1))                           => false
+  "x=1; y+1 aborted", :aborted(op(1))                             => false
+  "x=1; x+1 x+2", :partial(op(1), op(1, 1))                       => true
+  "x=1; x+1 y+2", :partial(op(1), op(1, 1))                       => false
+  "x=1; x+1; x+2", :partial(op(1), op(2))                         => false
+  "x=1 x+1", :future(op(0, 1))                                    => true
+  "x= x+1", :own_missing(op(0, 1))                                => false
+  "x=2,1; x+1 x+2", :reordered(op(1, 1), op(1))                   => true
+  "x=1,2; x+1 x+2", :reordered(op(1, 1), op(1))                   => false
+  "x=2,1; x+1; x+2", :reordered(op(2), op(1))                     => false
+  "x=1,2,3; x+1 x+3; x+2", :interleaved(op(1), op(2), op(1, 1))   => true
+  "x=1,3,2; x+1 x+3; x+2", :interleaved(op(1), op(2), op(1, 1))   => false
+  "x=1,2,3; x+1 x+2 x+3", :interleaved(op(1), op(1, 1), op(1, 2)) => false
+}
+
+test "two reads disagree only about committed values" {
+  evidence = Evidence.disagreement(op(0, 1), op(2), op(1), op(3))
+  expect accepts("y= x=1; x=2; x+1; x+2", evidence)
+  expect accepts("y= x=1,2; x=2,1; x+1; x+2", evidence)
+  expect not accepts("y= x=1; x=1,2; x+1; x+2", evidence)
+  expect not accepts("y= x=1; x=2 aborted; x+1; x+2", evidence)
+  expect not accepts("x+1 x=1; x=2,1; x+2", :disagreement(op(0, 1), op(0), op(1), op(2)))
+}
+
+test "a read has to end with its transaction's earlier appends" {
+  expect accepts("x+1 x=", :bad_read(op(0, 1), :own_missing(op(0))))
+  expect not accepts("x+1 x=1", :bad_read(op(0, 1), :future(op(0))))
+  expect accepts("x+1 x=1,2; x+2", :bad_read(op(0, 1), :reordered(op(0), op(1))))
+  expect not accepts("x+1 x=2,1; x+2", :bad_read(op(0, 1), :reordered(op(1), op(0))))
+}
+
+const skew = Evidence.cycle([:missed(op(0), op(1, 1)), :missed(op(1), op(0, 1))])
+
+test "a cycle has to be true, and has to join up" {
+  expect accepts("x= y+1; y= x+1", skew)
+  expect not accepts("x=1 y+1; y= x+1", skew)
+  expect not accepts("x= y+1; y= x+1", :cycle([:missed(op(0), op(1, 1))]))
+  expect not accepts("x= x+1", :cycle([:missed(op(0), op(0, 1))]))
+  expect not accepts("x= y+1; y= x+1", :cycle([]))
+}
+
+test "an anomaly can't be passed off as a worse one" {
+  kind = each(Kind.all)
+  named = Anomaly { kind, witness: Witness { evidence: skew } }
+  expect verify(history_of("x= y+1; y= x+1"), named) == (kind is :write_skew)
+}
+
+test "a timed-out transaction only counts once a committed one has seen it" {
+  sighting = Sighting { read: op(2), append: op(1, 1) }
+  expect accepts("x= y+1; y= x+1 timed_out; x=1", skew, [sighting])
+  expect not accepts("x= y+1; y= x+1 timed_out; x=1", skew)
+  expect not accepts("x= y+1; y= x+1 timed_out; x=", skew, [sighting])
+  expect not accepts("x= y+1; y= x+1 timed_out; x=1 timed_out", skew, [sighting])
+}
+
+test "a transaction only precedes another in real time if its commit was acknowledged first" {
+  stale = Evidence.cycle([:finished_before(0, 1), :missed(op(1), op(0))])
+  sighting = Sighting { read: op(2), append: op(0) }
+  expect accepts("x+1 1..2; x= 3..4", stale)
+  expect not accepts("x+1 1..3; x= 3..4", stale)
+  expect not accepts("x+1; x= 3..4", stale)
+  expect not accepts("x+1 1..2 timed_out; x= 3..4; x=1", stale, [sighting])
+}
