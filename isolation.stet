@@ -4,6 +4,7 @@ pub module
 
 import ./src/anomaly
 import ./src/history
+import ./src/search
 import ./src/verify as verifier
 import ./src/workload
 
@@ -36,4 +37,17 @@ pub type Dependency = anomaly.Dependency
 // It uses nothing of the search, and takes any anomaly, however it was made.
 pub fn verify<K: Key + Copy + Owned>(history: History<K>, accusation: Anomaly) -> Bool {
   verifier.verify(history, accusation)
+}
+
+// Returns anomalies that a store at this level can't produce. An empty list means only that nothing
+// was found.
+pub fn check<K: Key + Copy + Owned>(history: History<K>, level: Level) -> List<Anomaly> {
+  anomalies = search.find_anomalies(history)
+  for found in anomalies {
+    if not (verify(history, found) and level.is_at_least(found.kind.level)) {
+      panic("the search proposed a witness that doesn't hold")
+    }
+  }
+
+  anomalies
 }
