@@ -32,3 +32,8 @@ test "a timed-out transaction is held to its reads once its append has been seen
   expect found.witness.evidence == :bad_read(op(0), :garbage(7))
   expect found.witness.sightings == Map.of_pairs([(0, Sighting { read: op(1), append: op(0, 1) })])
 }
+
+test "each read that isn't a prefix of the longest is named" {
+  expect found_in("x+1; x+2; x=1; x=2") == "incompatible_order"
+  expect found_in("x+1; x+2; x+3; x=2,1; x=1,2,3; x=1") == "incompatible_order"
+}

@@ -46,5 +46,8 @@ pub fn group<K: Key + Copy + Owned>(history: History<K>) -> List<KeyOps> {
 // Where the append of a value is in `appends`.
 pub fn KeyOps.index_of(self, value: Int) -> Size? { @index_by_value.get(value) }
 
+// The append of a value that a flawless read has.
+pub fn KeyOps.id_of(self, value: Int) -> OpId { @appends[@index_by_value[value]].id }
+
 // What a flawless read saw of other transactions: its list, less its own appends at the end.
 pub fn Read.view(self) -> [Int] { @list[..@list.size - (@own_end - @own_start)] }
