@@ -1,3 +1,5 @@
+import random
+import ./src/model { can_explain, random_history }
 import ./src/notation { history_of, op }
 
 // The names of what's found at the strongest level.
@@ -36,4 +38,28 @@ test "a timed-out transaction is held to its reads once its append has been seen
 test "each read that isn't a prefix of the longest is named" {
   expect found_in("x+1; x+2; x=1; x=2") == "incompatible_order"
   expect found_in("x+1; x+2; x+3; x=2,1; x=1,2,3; x=1") == "incompatible_order"
+}
+
+// The weakest level that the model can't explain a history at.
+fn first_broken(text: Str) -> Level? {
+  Level.all.first_where(level => not can_explain(history_of(text), level))
+}
+
+test first_broken {
+  "x+1 1..2; x=1 3..4" => none
+  "x+1 1..2; x= 3..4"  => :strict_serializable
+  "x= y+1; y= x+1"     => :serializable
+  "x= x+1; x= x+2"     => :snapshot_isolation
+  "x+1 y+1; x=1 y="    => :snapshot_isolation
+  "x+1 aborted; x=1"   => :read_committed
+}
+
+test "no execution at an anomaly's level explains its history" (seed: u64) {
+  var rng = random.new(seed)
+  for round in 0..40 {
+    history = random_history(edit rng, round % 2 == 0)
+    for found in check(history, :strict_serializable) {
+      expect not can_explain(history, found.kind.level)
+    }
+  }
 }

@@ -1,0 +1,148 @@
+// A slow, plain statement of the levels. It tries every commit order of a small history, and calls
+// nothing of the checker's.
+import random { Rng }
+import ./anomaly { Level }
+import ./history { History, Op, Outcome, Span, Transaction }
+
+type Lists = Map<Text, List<Int>>
+
+// Whether some execution at this level gives every transaction that commits the lists that it read.
+pub fn can_explain(history: History<Text>, level: Level) -> Bool {
+  can_finish(history.transactions, level, [], [Lists()])
+}
+
+// `states` has the store's lists at first, and after each transaction in `order`.
+fn can_finish(
+  all: [Transaction<Text>],
+  level: Level,
+  order: List<Int>,
+  states: List<Lists>,
+) -> Bool {
+  waiting = List.filled_by(all.size, at => at).filter(at => not order.has(at))
+  owed = waiting.filter(at => all[at].outcome is :committed)
+  owed.is_empty() or waiting.any(at => {
+    transaction = all[at]
+    transaction.outcome is not :aborted
+      and can_commit(transaction, level, states)
+      and not (level is :strict_serializable
+        and owed.any(other => precedes(all[other], transaction)))
+      and can_finish(
+        all,
+        level,
+        order + [at],
+        states + [applied(states[states.size - 1], transaction.ops)],
+      )
+  })
+}
+
+fn can_commit(transaction: Transaction<Text>, level: Level, states: [Lists]) -> Bool {
+  latest = states[states.size - 1]
+  steps = List.filled_by(transaction.ops.size, step => step)
+  match level {
+    :read_committed => steps.all(step => states.any(state => is_right(transaction, step, state)))
+    :snapshot_isolation => states.any(snapshot => {
+      steps.all(step => is_right(transaction, step, snapshot))
+        and transaction.ops.all(op => match op {
+          :append(key, _) => list_in(snapshot, key) == list_in(latest, key)
+          :read(_, _) => true
+        })
+    })
+    :serializable | :strict_serializable => steps.all(step => is_right(transaction, step, latest))
+  }
+}
+
+fn is_right(transaction: Transaction<Text>, step: Size, state: Lists) -> Bool {
+  :read(key, list) = transaction.ops[step] else return true
+  list == list_in(applied(state, transaction.ops[..step]), key)
+}
+
+fn precedes(a: Transaction<Text>, b: Transaction<Text>) -> Bool {
+  a.span is some(first) and b.span is some(second) and first.finished < second.started
+}
+
+fn list_in(state: Lists, key: Text) -> List<Int> { state.get(key) else [] }
+
+fn applied(state: Lists, ops: [Op<Text>]) -> Lists {
+  var next = state
+  for op in ops {
+    if op is :append(key, value) { next.get_or_insert(key, []).push(value) }
+  }
+
+  next
+}
+
+// A small history from a store that's wrong now and then, in any way. With `ends_with_reads`, one
+// more transaction reads every key's final list.
+pub fn random_history(edit rng: Rng, ends_with_reads: Bool) -> History<Text> {
+  keys = (List<Text>.filled_by(3, at => "xyz"[at..=at]))[..rng.between(1, 3)]
+  var all = List.filled_by(rng.between(2, 5), number => random_transaction(edit rng, keys, number))
+  var states = [Lists()] + List<Lists>()
+  for transaction in all {
+    takes_effect = match transaction.outcome {
+      :committed => rng.chance(0.98)
+      :aborted => rng.chance(0.1)
+      :timed_out => rng.chance(0.6)
+    }
+
+    states.push(
+      applied(states[states.size - 1], if takes_effect { transaction.ops[..] } else { [] })
+    )
+  }
+
+  for number, edit transaction in all { fill_reads(edit rng, edit transaction, states, number) }
+  if ends_with_reads {
+    ops = keys.map(key => Op<Text>.read(key, list_in(states[states.size - 1], key)))
+    all.push(Transaction { ops, outcome: :committed })
+  }
+
+  rng.shuffle(edit all)
+  var history = History<Text>.new()
+  for transaction in all {
+    history.add(transaction) catch e { panic("{e}") }
+  }
+
+  history
+}
+
+fn random_transaction(edit rng: Rng, keys: [Text], number: Int) -> Transaction<Text> {
+  ops = List.filled_by(rng.between(1, 4), step => {
+    key = keys[rng.below(keys.size)]
+    if rng.chance(0.55) { Op<Text>.read(key, []) } else { Op<Text>.append(key, 10 * number + step) }
+  })
+
+  outcome: Outcome = match rng.below(8) {
+    0 => :aborted
+    1 | 2 => :timed_out
+    else => :committed
+  }
+
+  started = number + rng.below(4)
+  span: Span? = if rng.chance(0.9) {
+    Span { started, finished: started + rng.below(3) }
+  } else {
+    none
+  }
+
+  Transaction { ops, outcome, span }
+}
+
+// Most reads come from one past state, and some from any state at all.
+fn fill_reads(edit rng: Rng, edit transaction: Transaction<Text>, states: [Lists], number: Int) {
+  snapshot = if rng.chance(0.4) { number } else { rng.below(number + 1) }
+  for step in 0..transaction.ops.size {
+    :read(key, _) = copy transaction.ops[step] else continue
+    state = states[if rng.chance(0.9) { snapshot } else { rng.below(states.size) }]
+    var list = list_in(applied(state, transaction.ops[..step]), key)
+    if not list.is_empty() and rng.chance(0.04) { damage(edit rng, edit list) }
+    transaction.ops[step] = :read(key, list)
+  }
+}
+
+fn damage(edit rng: Rng, edit list: List<Int>) {
+  at = rng.below(list.size)
+  match rng.below(4) {
+    0 => _ = list.remove(at)
+    1 => list.insert(at, 10 * rng.below(5) + rng.below(4))
+    else => list.swap(at, rng.below(list.size))
+  }
+}
