@@ -42,7 +42,7 @@ pub fn verify<K: Key + Copy + Owned>(history: History<K>, accusation: Anomaly) -
 // Returns anomalies that a store at this level can't produce. An empty list means only that nothing
 // was found.
 pub fn check<K: Key + Copy + Owned>(history: History<K>, level: Level) -> List<Anomaly> {
-  anomalies = search.find_anomalies(history)
+  anomalies = search.find_anomalies(history, level)
   for found in anomalies {
     if not (verify(history, found) and level.is_at_least(found.kind.level)) {
       panic("the search proposed a witness that doesn't hold")

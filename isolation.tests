@@ -63,3 +63,51 @@ test "no execution at an anomaly's level explains its history" (seed: u64) {
     }
   }
 }
+
+test "each kind of cycle is named" {
+  expect found_in("x+1 y+1; x+2 y+2; x=1,2 y=2,1") == "write_cycle"
+  expect found_in("x+1 y=1; y+1 x=1") == "circular_information_flow"
+  expect found_in("x= x+1; x= x+2") == "lost_update"
+  expect found_in("x+1; x= x+2; x=1,2") == "lost_update"
+  expect found_in("x+1 y+1; x=1 y=") == "read_skew"
+  expect found_in("x+1; x= x=1") == "read_skew"
+  expect found_in("x+1; y+1; x=1 y=; x= y=1") == "long_fork"
+  expect found_in("x= y+1; y= x+1") == "write_skew"
+}
+
+test "a read-only transaction can complete a write skew" {
+  expect found_in("x= y= x+1; y= y+1") == ""
+  expect found_in("x= y= x+1; y= y+1; x= y=1") == "write_skew"
+}
+
+test "a level isn't accused of what it allows" {
+  history = history_of("a+1 aborted; a=1; b= b+1; b= b+2; x= y+1; y= x+1")
+  expect Level.all.map(level => check(history, level).size) == [1, 2, 3, 3]
+}
+
+test "separate tangles are each reported" {
+  expect found_in("x= x+1; x= x+2; y= y+1; y= y+2") == "lost_update lost_update"
+}
+
+test "a timed-out transaction is only part of a cycle if it's known to have committed" {
+  expect found_in("x= x+1; x= x+2 timed_out") == ""
+  expect found_in("x= x+1; x= x+2 timed_out; x=1") == ""
+  expect found_in("x= x+1; x= x+2 timed_out; x=1,2") == "lost_update"
+}
+
+test "an empty history is clean" {
+  expect check(History<Int>.new(), each(Level.all)).is_empty()
+  expect found_in(";;") == ""
+}
+
+test "once every list has been read at the end, nothing that the model rejects is missed" (
+  seed: u64,
+) {
+  var rng = random.new(seed)
+  for _ in 0..40 {
+    history = random_history(edit rng, true)
+    for level in [Level.read_committed, :snapshot_isolation, :serializable] {
+      expect check(history, level).is_empty() == can_explain(history, level)
+    }
+  }
+}

@@ -21,6 +21,9 @@ pub data Order {
 // How many of the writers are in a known order.
 pub fn Order.known(self) -> Size { @longest?.seen else 0 }
 
+// The transaction at a position in `writers`.
+pub fn Order.writer(self, rank: Size) -> Size { @writers[rank].transaction }
+
 // A read that fits no order is left out of the result, and the evidence against it goes in `found`.
 pub fn recover(ops: KeyOps, commits: Commits, edit found: List<Evidence>) -> Order {
   reads = flawless_reads(ops, commits, edit found)

@@ -1,15 +1,29 @@
 // Looks for anomalies. Nothing here is trusted: each witness is verified before it's reported.
 
-import ./anomaly { Anomaly, Evidence }
+import ./anomaly { Anomaly, Evidence, Level }
 import ./by_key
 import ./commits { Commits }
+import ./cycles
 import ./history { History }
+import ./links { Links }
 import ./order
+import ./precedence { Precedence }
 
-pub fn find_anomalies<K: Key + Copy + Owned>(history: History<K>) -> List<Anomaly> {
+// Returns the anomalies of each level in turn, from the weakest up to `strongest`.
+pub fn find_anomalies<K: Key + Copy + Owned>(
+  history: History<K>,
+  strongest: Level,
+) -> List<Anomaly> {
   keys = by_key.group(history)
   commits = Commits.new(history, keys)
   var found = List<Evidence>()
-  for ops in keys { _ = order.recover(ops, commits, edit found) }
+  orders = keys.map(ops => order.recover(ops, commits, edit found))
+  links = Links.new(history.transactions.size, orders)
+  for level in Level.all {
+    if not strongest.is_at_least(level) { break }
+    precedence = Precedence.new(history.transactions.size, orders, level)
+    for cycle in cycles.find(precedence, links, level) { found.push(:cycle(cycle)) }
+  }
+
   found.map(evidence => Anomaly { kind: evidence.kind(), witness: commits.witness(evidence) })
 }

@@ -1,0 +1,78 @@
+// Picks a few short cycles out of a level's graph.
+
+import graph { Components, Graph }
+import ./anomaly { Dependency, Kind, Level, after, kind_of_cycle }
+import ./links { Links }
+import ./precedence { Precedence }
+
+// Each search takes time linear in its tangle, so a fixed number keeps the total linear.
+const searches_per_tangle = 32
+
+// A tangle is a strongly connected component, which can hold exponentially many cycles. This
+// returns, for each tangle, the shortest cycle that was found of each kind that belongs to this
+// level. A cycle that a weaker level forbids is left to the search of that level's graph.
+pub fn find(precedence: Precedence, links: Links, level: Level) -> List<List<Dependency>> {
+  components = precedence.graph.strongly_connected_components()
+  var found = List<List<Dependency>>()
+  for component in 0..components.count {
+    if components.members(component).size == 1 { continue }
+    var shortest = Map<Kind, List<Dependency>>()
+    for ring in rings_in(precedence, components, component) {
+      cycle = linked(ring, links)
+      kind = kind_of_cycle(cycle)
+      if kind.level != level { continue }
+      if shortest.get(kind) is not some(best) or cycle.size < best.size { shortest[kind] = cycle }
+    }
+
+    found.append(shortest.values())
+  }
+
+  found
+}
+
+// The transactions on a shortest cycle through each of a few nodes, spread evenly over the tangle.
+fn rings_in(precedence: Precedence, components: Components, component: Size) -> List<List<Size>> {
+  members = components.members(component)
+  tangle = subgraph(precedence.graph, members)
+  starts = List
+    .filled_by(members.size, at => at)
+    .filter(at => precedence.transaction_at(members[at]) is not none)
+  var rings = List<List<Size>>()
+  for at in 0..starts.size by starts.size.ceil_div(searches_per_tangle) {
+    start = starts[at]
+    path = tangle.shortest_path(start, node => tangle.successors(node).has(u32(start)))
+      else panic("every node of a tangle is on a cycle")
+    rings.push(first_loop(path.filter_map(node => precedence.transaction_at(members[node]))))
+  }
+
+  rings
+}
+
+// The edges among some nodes, which are numbered by their positions in `members`.
+fn subgraph(whole: Graph, members: [u32]) -> Graph {
+  positions = Map.of_pairs(List.filled_by(members.size, at => (members[at], at)))
+  Graph.of(members, (edit edges, member) => {
+    for target in whole.successors(member) {
+      if positions.get(target) is some(position) { edges.add(position) }
+    }
+  })
+}
+
+// Under snapshot isolation a transaction has two nodes, so a path can pass it twice. If that's at
+// once, it counts once. If not, the part in between is a shorter cycle.
+fn first_loop(take path: List<Size>) -> List<Size> {
+  path.dedup()
+  var positions = Map<Size, Size>()
+  for at, transaction in path {
+    if positions.get(transaction) is some(first) { return copy path[first..at] }
+    positions[transaction] = at
+  }
+
+  path
+}
+
+fn linked(ring: [Size], links: Links) -> List<Dependency> {
+  List.filled_by(ring.size, at => {
+    links.between(ring[at], ring[after(at, ring.size)]) else panic("every edge has its evidence")
+  })
+}

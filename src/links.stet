@@ -1,0 +1,79 @@
+// Finds the evidence that one given transaction has to precede another.
+
+import ./anomaly { Dependency }
+import ./order { Order, View }
+
+// What one transaction did with one key: its position among the writers, and the reads that saw the
+// least and the most.
+type Access { key: Size, rank: Size? = none, least: View? = none, most: View? = none }
+
+// Each transaction's accesses are sorted by key.
+pub type Links { orders: [Order], accesses: List<List<Access>> }
+
+pub fn Links.new(transaction_count: Size, orders: [Order]) -> Links {
+  var accesses = List.filled(transaction_count, List<Access>())
+  for key, order in orders {
+    for rank, append in order.writers {
+      access_to(edit accesses[append.transaction], key).rank = rank
+    }
+
+    for view in order.views {
+      edit access = access_to(edit accesses[view.read.transaction], key)
+      if access.least is not some(least) or view.seen < least.seen { access.least = view }
+      if access.most is not some(most) or view.seen > most.seen { access.most = view }
+    }
+  }
+
+  Links { orders, accesses }
+}
+
+fn access_to(edit accesses: List<Access>, key: Size) -> edit Access {
+  if accesses.last()?.key != key { accesses.push(Access { key }) }
+  accesses[accesses.size - 1]
+}
+
+// Returns the strongest dependency from source to target, so that a cycle gets its gravest name.
+pub fn Links.between(self, source: Size, target: Size) -> Dependency? {
+  if source == target { return none }
+  fewer = if @accesses[source].size <= @accesses[target].size { source } else { target }
+  found = @accesses[fewer].filter_map(access => {
+    on_key(@orders[access.key], try @access(source, access.key), try @access(target, access.key))
+  })
+
+  found.min_by(weakness)
+}
+
+fn Links.access(self, transaction: Size, key: Size) -> read Access? {
+  accesses = @accesses[transaction]
+  access = try accesses.get(accesses.partition_point(each => each.key < key))
+  if access.key == key { access } else { none }
+}
+
+fn on_key(order: Order, source: Access, target: Access) -> Dependency? {
+  if source.rank is some(rank) {
+    append = order.writers[rank]
+    if order.longest is some(longest)
+        and target.rank is some(later)
+        and rank < min(later, longest.seen) {
+      return :appended_before(longest.read, append, order.writers[later])
+    }
+
+    if target.most is some(view) and rank < view.seen { return :saw(view.read, append) }
+  }
+
+  view = try source.least
+  missed = try target.rank
+  if missed < view.seen { return none }
+  match source.rank {
+    some(own) => :overwrote(view.read, order.writers[missed], order.writers[own])
+    none => :missed(view.read, order.writers[missed])
+  }
+}
+
+table weakness(dependency: Dependency) -> Int {
+  :appended_before(_, _, _) => 0
+  :saw(_, _)                => 1
+  :overwrote(_, _, _)       => 2
+  :missed(_, _)             => 3
+  :finished_before(_, _)    => 4
+}

@@ -1,0 +1,94 @@
+// Builds the graph of what has to precede what at a level. A cycle in it is an anomaly.
+//
+// It only has the edges between neighbors in each key's order, since the rest follow from those. So
+// its size is linear in the history's.
+
+import graph { Graph }
+import ./anomaly { Level }
+import ./order { Order }
+
+// The first nodes are the transactions' commits. Under snapshot isolation, the next ones are their
+// snapshots, which at the other levels are the same nodes as the commits. The rest are relays,
+// which join many nodes to many others without an edge for each pair.
+pub type Precedence { pub readonly graph: Graph, transaction_count: Size, first_relay: Size }
+
+// The transaction that a node belongs to, or none for a relay.
+pub fn Precedence.transaction_at(self, node: Size) -> Size? {
+  if node < @first_relay { node % @transaction_count } else { none }
+}
+
+type Builder { level: Level, first_snapshot: Size, node_count: Size, edges: List<(Int, Int)> = [] }
+
+pub fn Precedence.new(transaction_count: Size, orders: [Order], level: Level) -> Precedence {
+  first_snapshot = if level is :snapshot_isolation { transaction_count } else { 0 }
+  first_relay = first_snapshot + transaction_count
+  var builder = Builder { level, first_snapshot, node_count: first_relay }
+  for transaction in 0..first_snapshot {
+    builder.edges.push((builder.snapshot(transaction), transaction))
+  }
+
+  for order in orders {
+    builder.add_flows(order)
+    if level.is_at_least(:snapshot_isolation) { builder.add_misses(order) }
+  }
+
+  built = Graph.from_edges(builder.node_count, builder.edges)
+    else panic("a history has over 2^30 dependencies")
+  Precedence { graph: built, transaction_count, first_relay }
+}
+
+fn Builder.snapshot(self, transaction: Size) -> Size { @first_snapshot + transaction }
+
+fn Builder.new_relay(edit self) -> Size {
+  @node_count += 1
+  @node_count - 1
+}
+
+// The source committed before the target took its snapshot.
+fn Builder.add_before(edit self, source: Size, target: Size) {
+  if source != target { @edges.push((source, @snapshot(target))) }
+}
+
+// A writer precedes the next writer, and whoever read its appends.
+fn Builder.add_flows(edit self, order: Order) {
+  known = order.known()
+  if known == 0 { return }
+  for rank in 1..order.writers.size {
+    @add_before(order.writer(min(rank, known) - 1), order.writer(rank))
+  }
+
+  for view in order.views {
+    if view.seen > 0 {
+      @add_before(order.writer(view.seen - 1), view.read.transaction)
+    }
+  }
+}
+
+// A reader took its snapshot before the writers that it missed committed. If it's a writer too, it
+// can't overlap them, so it committed before they began.
+fn Builder.add_misses(edit self, order: Order) {
+  known = order.known()
+  writers = Set.of(order.writers.map(append => append.transaction))
+  unread = order.writers[known..].map(append => append.transaction)
+  relay = @new_relay()
+  for writer in unread { @edges.push((relay, writer)) }
+
+  // A writer can't use the relay, which would lead back to itself. The first that needs it gets an
+  // edge to each of the others, and then serves as the relay for the rest.
+  var first_overwriter: Size? = none
+  for view in order.views {
+    reader = view.read.transaction
+    if not writers.has(reader) {
+      @edges.push(
+        (@snapshot(reader), if view.seen < known { order.writer(view.seen) } else { relay })
+      )
+    } else if view.seen < known {
+      @add_before(reader, order.writer(view.seen))
+    } else if first_overwriter is some(first) {
+      @add_before(reader, first)
+    } else {
+      first_overwriter = reader
+      for writer in unread { @add_before(reader, writer) }
+    }
+  }
+}
