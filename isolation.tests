@@ -111,3 +111,21 @@ test "once every list has been read at the end, nothing that the model rejects i
     }
   }
 }
+
+test "a bystander doesn't turn a lost update into a read skew as well" {
+  expect found_in("x= x+1; x= x+2; x=1") == "lost_update"
+}
+
+test "a witness skips the writers in between" {
+  writers = List.filled_by(500, n => "x+{n}").join(";")
+  everything = List.filled_by(500, n => "{n}").join(",")
+  [found] = check(history_of("{writers}; x= x={everything}"), :serializable) else panic("not one")
+  expect found.witness.evidence is :cycle([:saw(_, _), :missed(_, _)])
+}
+
+test "a shortcut isn't taken if it would make the anomaly milder" {
+  // The cycle is 0, 1, 2. It could skip 1, since 0 also missed 2, but that's only a write skew.
+  history = history_of("a+1 d= c+1; a=1 b+1; b=1 d+1 c=")
+  [found] = check(history, :snapshot_isolation) else panic("not one")
+  expect found.kind is :read_skew and found.witness.evidence is :cycle([_, _, _])
+}

@@ -4,6 +4,7 @@ import graph { Components, Graph }
 import ./anomaly { Dependency, Kind, Level, after, kind_of_cycle }
 import ./links { Links }
 import ./precedence { Precedence }
+import ./shorten { shorten }
 
 // Each search takes time linear in its tangle, so a fixed number keeps the total linear.
 const searches_per_tangle = 32
@@ -18,7 +19,7 @@ pub fn find(precedence: Precedence, links: Links, level: Level) -> List<List<Dep
     if components.members(component).size == 1 { continue }
     var shortest = Map<Kind, List<Dependency>>()
     for ring in rings_in(precedence, components, component) {
-      cycle = linked(ring, links)
+      cycle = shorten(linked(ring, links), links)
       kind = kind_of_cycle(cycle)
       if kind.level != level { continue }
       if shortest.get(kind) is not some(best) or cycle.size < best.size { shortest[kind] = cycle }
