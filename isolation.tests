@@ -106,7 +106,7 @@ test "once every list has been read at the end, nothing that the model rejects i
   var rng = random.new(seed)
   for _ in 0..40 {
     history = random_history(edit rng, true)
-    for level in [Level.read_committed, :snapshot_isolation, :serializable] {
+    for level in Level.all {
       expect check(history, level).is_empty() == can_explain(history, level)
     }
   }
@@ -128,4 +128,26 @@ test "a shortcut isn't taken if it would make the anomaly milder" {
   history = history_of("a+1 d= c+1; a=1 b+1; b=1 d+1 c=")
   [found] = check(history, :snapshot_isolation) else panic("not one")
   expect found.kind is :read_skew and found.witness.evidence is :cycle([_, _, _])
+}
+
+test "strict serializability holds the store to real time" {
+  expect found_in("x+1 1..2; x= 3..4") == "stale_read"
+  expect found_in("x=1 1..2; x+1 3..4") == "time_travel"
+  expect found_in("x+1 1..2; x+2 3..4; x=2,1") == "time_travel"
+  expect check(history_of("x+1 1..2; x= 3..4"), :serializable).is_empty()
+}
+
+test "transactions that touch in time, or have no span, may go in either order" {
+  expect found_in("x+1 1..3; x= 3..4") == ""
+  expect found_in("x+1; x= 3..4") == ""
+}
+
+test "a timed-out transaction may commit after its client gave up, but not before it began" {
+  expect found_in("x+1 1..2 timed_out; x= 3..4; x=1 5..6") == ""
+  expect found_in("x=1 1..2; x+1 3..4 timed_out") == "time_travel"
+}
+
+test "times and values may be any Int" {
+  (low, high) = (Int.min_value(), Int.max_value())
+  expect found_in("x+{low} {low}..{low}; x= {high}..{high}") == "stale_read"
 }

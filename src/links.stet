@@ -2,16 +2,17 @@
 
 import ./anomaly { Dependency }
 import ./order { Order, View }
+import ./timeline { Times }
 
 // What one transaction did with one key: its position among the writers, and the reads that saw the
 // least and the most.
 type Access { key: Size, rank: Size? = none, least: View? = none, most: View? = none }
 
 // Each transaction's accesses are sorted by key.
-pub type Links { orders: [Order], accesses: List<List<Access>> }
+pub type Links { times: [Times], orders: [Order], accesses: List<List<Access>> }
 
-pub fn Links.new(transaction_count: Size, orders: [Order]) -> Links {
-  var accesses = List.filled(transaction_count, List<Access>())
+pub fn Links.new(times: [Times], orders: [Order]) -> Links {
+  var accesses = List.filled(times.size, List<Access>())
   for key, order in orders {
     for rank, append in order.writers {
       access_to(edit accesses[append.transaction], key).rank = rank
@@ -24,7 +25,7 @@ pub fn Links.new(transaction_count: Size, orders: [Order]) -> Links {
     }
   }
 
-  Links { orders, accesses }
+  Links { times, orders, accesses }
 }
 
 fn access_to(edit accesses: List<Access>, key: Size) -> edit Access {
@@ -40,7 +41,8 @@ pub fn Links.between(self, source: Size, target: Size) -> Dependency? {
     on_key(@orders[access.key], try @access(source, access.key), try @access(target, access.key))
   })
 
-  found.min_by(weakness)
+  if found.min_by(weakness) is some(dependency) { return dependency }
+  if @times[source].precedes(@times[target]) { :finished_before(source, target) } else { none }
 }
 
 fn Links.access(self, transaction: Size, key: Size) -> read Access? {

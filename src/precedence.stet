@@ -6,6 +6,7 @@
 import graph { Graph }
 import ./anomaly { Level }
 import ./order { Order }
+import ./timeline { Times }
 
 // The first nodes are the transactions' commits. Under snapshot isolation, the next ones are their
 // snapshots, which at the other levels are the same nodes as the commits. The rest are relays,
@@ -19,7 +20,8 @@ pub fn Precedence.transaction_at(self, node: Size) -> Size? {
 
 type Builder { level: Level, first_snapshot: Size, node_count: Size, edges: List<(Int, Int)> = [] }
 
-pub fn Precedence.new(transaction_count: Size, orders: [Order], level: Level) -> Precedence {
+pub fn Precedence.new(times: [Times], orders: [Order], level: Level) -> Precedence {
+  transaction_count = times.size
   first_snapshot = if level is :snapshot_isolation { transaction_count } else { 0 }
   first_relay = first_snapshot + transaction_count
   var builder = Builder { level, first_snapshot, node_count: first_relay }
@@ -32,6 +34,7 @@ pub fn Precedence.new(transaction_count: Size, orders: [Order], level: Level) ->
     if level.is_at_least(:snapshot_isolation) { builder.add_misses(order) }
   }
 
+  if level is :strict_serializable { builder.add_real_time(times) }
   built = Graph.from_edges(builder.node_count, builder.edges)
     else panic("a history has over 2^30 dependencies")
   Precedence { graph: built, transaction_count, first_relay }
@@ -90,5 +93,28 @@ fn Builder.add_misses(edit self, order: Order) {
       first_overwriter = reader
       for writer in unread { @add_before(reader, writer) }
     }
+  }
+}
+
+// A transaction precedes all that began after it finished. A chain of relays stands for the passing
+// of time, with one for each finish.
+fn Builder.add_real_time(edit self, times: [Times]) {
+  var finishes = List<(Int, Size)>()
+  for transaction, each in times {
+    if each.finished is some(finished) { finishes.push((finished, transaction)) }
+  }
+
+  finishes.sort_by_int(finish => finish.0)
+  first = @node_count
+  for (_, transaction) in finishes {
+    relay = @new_relay()
+    @edges.push((transaction, relay))
+    if relay > first { @edges.push((relay - 1, relay)) }
+  }
+
+  for transaction, each in times {
+    started = each.started else continue
+    earlier = finishes.partition_point(finish => finish.0 < started)
+    if earlier > 0 { @edges.push((first + earlier - 1, transaction)) }
   }
 }

@@ -8,6 +8,7 @@ import ./history { History }
 import ./links { Links }
 import ./order
 import ./precedence { Precedence }
+import ./timeline { times_in }
 
 // Returns the anomalies of each level in turn, from the weakest up to `strongest`.
 pub fn find_anomalies<K: Key + Copy + Owned>(
@@ -18,10 +19,11 @@ pub fn find_anomalies<K: Key + Copy + Owned>(
   commits = Commits.new(history, keys)
   var found = List<Evidence>()
   orders = keys.map(ops => order.recover(ops, commits, edit found))
-  links = Links.new(history.transactions.size, orders)
+  times = times_in(history, commits)
+  links = Links.new(times, orders)
   for level in Level.all {
     if not strongest.is_at_least(level) { break }
-    precedence = Precedence.new(history.transactions.size, orders, level)
+    precedence = Precedence.new(times, orders, level)
     for cycle in cycles.find(precedence, links, level) { found.push(:cycle(cycle)) }
   }
 
