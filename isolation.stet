@@ -3,6 +3,7 @@
 pub module
 
 import ./src/anomaly
+import ./src/describe as wording
 import ./src/history
 import ./src/search
 import ./src/verify as verifier
@@ -50,4 +51,9 @@ pub fn check<K: Key + Copy + Owned>(history: History<K>, level: Level) -> List<A
   }
 
   anomalies
+}
+
+// Explains an anomaly in a few lines, where T0 is the history's first transaction.
+pub fn describe<K: Key + Copy + Owned + Shown>(history: History<K>, found: Anomaly) -> Text {
+  wording.describe(history, found)
 }

@@ -1,14 +1,21 @@
 // Checks a witness against a history. It shares nothing with the search that finds witnesses, so
 // a mistake there can't lead to a false accusation.
 
-import ./anomaly { Anomaly, Dependency, Flaw, Witness, after }
+import ./anomaly { Anomaly, Dependency, Flaw, Sighting, Witness, after }
 import ./history { History, OpId }
 
 // Whether the history bears out the witness, and the witness shows the kind of anomaly that's
 // named. It takes any anomaly, however it was made.
 pub fn verify<K: Key + Copy + Owned>(history: History<K>, anomaly: Anomaly) -> Bool {
   witness = anomaly.witness
-  anomaly.kind == witness.evidence.kind() and match witness.evidence {
+  if anomaly.kind != witness.evidence.kind() { return false }
+  if not witness.sightings.all(
+    (transaction, sighting) => shows_commit(history, sighting, transaction)
+  ) {
+    return false
+  }
+
+  match witness.evidence {
     :bad_read(read, flaw) =>
       surely_committed(history, witness, read.transaction) and has_flaw(history, read, flaw)
     :disagreement(read, append, other_read, other_append) => surely_committed(
@@ -26,9 +33,16 @@ fn surely_committed<K: Key + Copy + Owned>(
   witness: Witness,
   transaction: Size,
 ) -> Bool {
-  if history.outcome(transaction) == :committed { return true }
-  sighting = witness.sightings.get(transaction) else return false
+  history.outcome(transaction) == :committed or witness.sightings.has(transaction)
+}
+
+fn shows_commit<K: Key + Copy + Owned>(
+  history: History<K>,
+  sighting: Sighting,
+  transaction: Size,
+) -> Bool {
   sighting.append.transaction == transaction
+    and history.outcome(transaction) == :timed_out
     and history.outcome(sighting.read.transaction) == :committed
     and sees(history, sighting.read, sighting.append)
 }

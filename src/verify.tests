@@ -72,6 +72,10 @@ test "a timed-out transaction only counts once a committed one has seen it" {
   expect not accepts("x= y+1; y= x+1 timed_out; x=1 timed_out", skew, [sighting])
 }
 
+test "a false sighting is rejected, even if the evidence doesn't need it" {
+  expect not accepts("x= y+1; y= x+1", skew, [Sighting { read: op(9), append: op(8) }])
+}
+
 test "a transaction only precedes another in real time if its commit was acknowledged first" {
   stale = Evidence.cycle([:finished_before(0, 1), :missed(op(1), op(0))])
   sighting = Sighting { read: op(2), append: op(0) }

@@ -1,0 +1,59 @@
+import ./notation { history_of }
+import ./search { find_anomalies }
+
+fn described(text: Str) -> Text {
+  history = history_of(text)
+  find_anomalies(history, :strict_serializable).map(found => describe(history, found)).join("\n")
+}
+
+// What follows the heading.
+fn details(text: Str) -> Text {
+  described(text).lines()[1..].map(line => line.trim()).join(" ")
+}
+
+test "a cycle has a line for each step, and one for each timed-out transaction" {
+  expect described("x= y+1; y= x+2 timed_out; x=2") == """
+    write skew, which serializable forbids:
+      T0 precedes T1: T0 read x as [], which lacks T1's 2.
+      T1 precedes T0: T1 read y as [], which lacks T0's 1.
+      T1 timed out, but it committed: T2 read x as [2], which has T1's 2.
+    """
+}
+
+test "each kind of dependency is explained" {
+  expect described("x+1; x= x+2; x=1,2") == """
+    lost update, which snapshot isolation forbids:
+      T0 precedes T1: T2 read x as [1, 2], so T0's 1 came before T1's 2.
+      T1 precedes T0: T1 read x as [], which lacks T0's 1, and appended 2 to it.
+    """
+  expect described("x=1 1..2; x+1 3..4") == """
+    time travel, which strict serializable forbids:
+      T0 precedes T1: T0 finished at 2, and T1 began at 3.
+      T1 precedes T0: T0 read x as [1], which has T1's 1.
+    """
+}
+
+test "reads that disagree are both quoted" {
+  expect described("x+1; x+2; x=1,2; x=2") == """
+    incompatible order, which read committed forbids:
+      T3 read x as [2], so T1's 2 came before T0's 1.
+      T2 read x as [1, 2], so T0's 1 came before T1's 2.
+    """
+}
+
+test details {
+  "x=1"                   => "T0 read x as [1], which has 1, though nobody appended it."
+  "x+1; x=1,1"            => "T1 read x as [1, 1], which has 1 more than once."
+  "x+1 aborted; x=1"      => "T1 read x as [1], which has T0's 1, though T0 aborted."
+  "x+1 x+2; x=1"          => "T1 read x as [1], which has T0's 1 but lacks T0's 2."
+  "x=1 x+1"               => "T0 read x as [1], which has T0's 1 before it was appended."
+  "x+1 x="                => "T0 read x as [], which lacks T0's 1, which was already appended."
+  "x+1 x+2; x=2,1"        => "T1 read x as [2, 1], which has T0's 2 before T0's 1, and not after."
+  "x+1 x+3 x=1,2,3; x+2"  => "T0 read x as [1, 2, 3], which has T0's 1 before T1's 2, and not after."
+  "x+1 x+3; x+2; x=1,2,3" => "T2 read x as [1, 2, 3], which has T1's 2 between T0's 1 and T0's 3."
+}
+
+test "another history's anomaly isn't explained" {
+  found = find_anomalies(history_of("x=1"), :read_committed)[0]
+  expect describe(history_of("x+1"), found) == "a witness that this history doesn't bear out"
+}
