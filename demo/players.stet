@@ -1,0 +1,81 @@
+// Runs a workload against the game, as several players whose steps are interleaved at random.
+import isolation { History, Options, Outcome, Plan, Span, Workload }
+import random { Rng }
+import ./game { Chest, Game, Session }
+
+const player_count = 6
+
+// A transaction in progress.
+type Turn {
+  plan: Plan<Chest>,
+  session: Session,
+  started: Int,
+  step: Size = 0,
+  lists: List<List<Int>> = [],
+}
+
+type Run { game: Game, rng: Rng, now: Int = 0, history: History<Chest> = History.new() }
+
+fn chest_of(number: Int) -> Chest { Chest { number } }
+
+pub fn play(
+  take game: Game,
+  transactions: Size,
+  seed: u64,
+  options: Options = Options {},
+) -> History<Chest> {
+  var run = Run { game, rng: random.new(seed) }
+  var workload = Workload<Chest>.new(chest_of, options)
+  var turns = List<Turn>()
+  for _ in 0..transactions {
+    plan = workload.next(() => run.rng.next())
+    turns.push(run.begin(plan))
+    if turns.size == player_count { run.finish_one(edit turns) }
+  }
+
+  while not turns.is_empty() { run.finish_one(edit turns) }
+  for plan in workload.final_reads() {
+    turns.push(run.begin(plan))
+    run.finish_one(edit turns)
+  }
+
+  run.history
+}
+
+fn Run.begin(edit self, take plan: Plan<Chest>) -> Turn {
+  @now += 1
+  Turn { plan, session: @game.begin(), started: @now }
+}
+
+// Lets random players take a step each, until one of them has none left.
+fn Run.finish_one(edit self, edit turns: List<Turn>) {
+  loop {
+    @now += 1
+    player = @rng.below(turns.size)
+    edit turn = turns[player]
+    request = turn.plan.requests.get(turn.step) else return @finish(turns.swap_remove(player))
+    match request {
+      :append(chest, item) => turn.session.deposit(chest, item)
+      :read(chest) => turn.lists.push(@game.open(edit turn.session, chest))
+    }
+
+    turn.step += 1
+  }
+}
+
+// Now and then a commit or its reply is lost, and the player can't tell which.
+fn Run.finish(edit self, turn: Turn) {
+  outcome: Outcome = match @rng.below(50) {
+    0 => :timed_out
+    1 => {
+      _ = @game.commit(turn.session)
+      :timed_out
+    }
+    else => if @game.commit(turn.session) { :committed } else { :aborted }
+  }
+
+  @history.add(turn.plan.observed(turn.lists, outcome, Span {
+    started: turn.started,
+    finished: @now,
+  }))
+}
