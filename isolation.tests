@@ -151,3 +151,8 @@ test "times and values may be any Int" {
   (low, high) = (Int.min_value(), Int.max_value())
   expect found_in("x+{low} {low}..{low}; x= {high}..{high}") == "stale_read"
 }
+
+test "the weakest level's anomalies come first, and then the earliest" {
+  expect found_in("x= y+1; y= x+1; a= a+1; a= a+2; b+1; b= b=1; c=1")
+    == "garbage_read lost_update read_skew write_skew"
+}

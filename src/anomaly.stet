@@ -103,6 +103,15 @@ pub fn Dependency.reader(self) -> Size? {
   }
 }
 
+// The transactions that have to have committed for this evidence to count. One may be listed twice.
+pub fn Evidence.transactions(self) -> List<Size> {
+  match self {
+    :bad_read(read, _) => [read.transaction]
+    :disagreement(read, _, other_read, _) => [read.transaction, other_read.transaction]
+    :cycle(cycle) => cycle.map(step => step.source()) + cycle.filter_map(step => step.reader())
+  }
+}
+
 // The name of what this evidence shows, if it's true.
 pub fn Evidence.kind(self) -> Kind {
   match self {

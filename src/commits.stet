@@ -38,17 +38,9 @@ pub fn Commits.has_aborted(self, transaction: Size) -> Bool { @outcomes[transact
 // Completes some evidence with the sightings of the timed-out transactions that it relies on.
 pub fn Commits.witness(self, take evidence: Evidence) -> Witness {
   var sightings = Map<Size, Sighting>()
-  for transaction in relied_on(evidence) {
+  for transaction in evidence.transactions() {
     if @sightings.get(transaction) is some(sighting) { sightings[transaction] = sighting }
   }
 
   Witness { evidence, sightings }
-}
-
-fn relied_on(evidence: Evidence) -> List<Size> {
-  match evidence {
-    :bad_read(read, _) => [read.transaction]
-    :disagreement(read, _, other_read, _) => [read.transaction, other_read.transaction]
-    :cycle(cycle) => cycle.map(step => step.source()) + cycle.filter_map(step => step.reader())
-  }
 }

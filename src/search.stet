@@ -10,7 +10,8 @@ import ./order
 import ./precedence { Precedence }
 import ./timeline { times_in }
 
-// Returns the anomalies of each level in turn, from the weakest up to `strongest`.
+// Returns the anomalies of each level in turn, from the weakest up to `strongest`, and each level's
+// in the history's order.
 pub fn find_anomalies<K: Key + Copy + Owned>(
   history: History<K>,
   strongest: Level,
@@ -27,5 +28,6 @@ pub fn find_anomalies<K: Key + Copy + Owned>(
     for cycle in cycles.find(precedence, links, level) { found.push(:cycle(cycle)) }
   }
 
+  found.sort_by(evidence => (Int(evidence.kind().level), evidence.transactions()[0]))
   found.map(evidence => Anomaly { kind: evidence.kind(), witness: commits.witness(evidence) })
 }
