@@ -1,17 +1,20 @@
-// Puts a witness into words, with all that it quotes from the history.
+// Puts a witness into words, quoting the history.
 
 import ./anomaly { Anomaly, Dependency, Flaw }
 import ./history { History, OpId, Span }
 import ./verify { verify }
+
+// A longer list is quoted as its two ends and the values that matter.
+const max_full_list = 8
 
 pub fn describe<K: Key + Copy + Owned + Shown>(history: History<K>, anomaly: Anomaly) -> Text {
   if not verify(history, anomaly) { return "a witness that this history doesn't bear out" }
   var lines: List<Text> = [
     "{spaced(anomaly.kind.name)}, which {spaced(anomaly.kind.level.name)} forbids:",
   ]
+
   match anomaly.witness.evidence {
-    :bad_read(read, flaw) =>
-      lines.push("{read_text(history, read)}, which {flaw_text(history, flaw)}.")
+    :bad_read(read, flaw) => lines.push("{flaw_text(history, read, flaw)}.")
     :disagreement(read, append, other_read, other_append) => {
       lines.push("{order_text(history, read, append, other_append)}.")
       lines.push("{order_text(history, other_read, other_append, append)}.")
@@ -31,8 +34,15 @@ pub fn describe<K: Key + Copy + Owned + Shown>(history: History<K>, anomaly: Ano
 
 fn spaced(name: Str) -> Text { name.replace("_", " ") }
 
-fn flaw_text<K: Key + Copy + Owned>(history: History<K>, flaw: Flaw) -> Text {
-  match flaw {
+fn flaw_text<K: Key + Copy + Owned + Shown>(history: History<K>, read: OpId, flaw: Flaw) -> Text {
+  values: List<Int> = match flaw {
+    :garbage(value) | :duplicate(value) => [value]
+    :aborted(a) | :future(a) | :own_missing(a) => [value_at(history, a)]
+    :partial(a, b) | :reordered(a, b) => [a, b].map(append => value_at(history, append))
+    :interleaved(a, b, c) => [a, b, c].map(append => value_at(history, append))
+  }
+
+  complaint = match flaw {
     :garbage(value) => "has {value}, though nobody appended it"
     :duplicate(value) => "has {value} more than once"
     :aborted(append) => "has {append_text(history, append)}, though T{append.transaction} aborted"
@@ -47,23 +57,29 @@ fn flaw_text<K: Key + Copy + Owned>(history: History<K>, flaw: Flaw) -> Text {
       "has {append_text(history, between)} between {ends}"
     }
   }
+
+  "{read_text(history, read, values)}, which {complaint}"
 }
 
 fn reason_text<K: Key + Copy + Owned + Shown>(history: History<K>, dependency: Dependency) -> Text {
   match dependency {
-    :saw(read, append) => "{read_text(history, read)}, which has {append_text(history, append)}"
-    :appended_before(read, first, second) => order_text(history, read, first, second)
-    :missed(read, append) =>
-      "{read_text(history, read)}, which lacks {append_text(history, append)}"
-    :overwrote(read, append, own) => {
-      lack = "{read_text(history, read)}, which lacks {append_text(history, append)}"
-      "{lack}, and appended {value_at(history, own)} to it"
+    :saw(read, append) => {
+      quote = read_text(history, read, [value_at(history, append)])
+      "{quote}, which has {append_text(history, append)}"
     }
+    :appended_before(read, first, second) => order_text(history, read, first, second)
+    :missed(read, append) => miss_text(history, read, append)
+    :overwrote(read, append, own) =>
+      "{miss_text(history, read, append)}, and appended {value_at(history, own)} to it"
     :finished_before(source, target) => {
       finished = span_of(history, source).finished
       "T{source} finished at {finished}, and T{target} began at {span_of(history, target).started}"
     }
   }
+}
+
+fn miss_text<K: Key + Copy + Owned + Shown>(history: History<K>, read: OpId, append: OpId) -> Text {
+  "{read_text(history, read, [])}, which lacks {append_text(history, append)}"
 }
 
 fn order_text<K: Key + Copy + Owned + Shown>(
@@ -72,13 +88,26 @@ fn order_text<K: Key + Copy + Owned + Shown>(
   first: OpId,
   second: OpId,
 ) -> Text {
-  order = "{append_text(history, first)} came before {append_text(history, second)}"
-  "{read_text(history, read)}, so {order}"
+  quote = read_text(history, read, [value_at(history, first), value_at(history, second)])
+  "{quote}, so {append_text(history, first)} came before {append_text(history, second)}"
 }
 
-fn read_text<K: Key + Copy + Owned + Shown>(history: History<K>, read: OpId) -> Text {
+fn read_text<K: Key + Copy + Owned + Shown>(history: History<K>, read: OpId, cited: [Int]) -> Text {
   some(:read(key, list)) = history.op(read) else panic("a verified witness cites a read here")
-  "T{read.transaction} read {key} as {list}"
+  "T{read.transaction} read {key} as {excerpt(list, cited)}"
+}
+
+fn excerpt(list: [Int], cited: [Int]) -> Text {
+  var parts = List<Text>()
+  for at, value in list {
+    if list.size <= max_full_list or at == 0 or at == list.size - 1 or cited.has(value) {
+      parts.push("{value}")
+    } else if parts.last() != "..." {
+      parts.push("...")
+    }
+  }
+
+  "[{parts.join(", ")}]"
 }
 
 fn append_text<K: Key + Copy + Owned>(history: History<K>, append: OpId) -> Text {

@@ -57,3 +57,8 @@ test "another history's anomaly isn't explained" {
   found = find_anomalies(history_of("x=1"), :read_committed)[0]
   expect describe(history_of("x+1"), found) == "a witness that this history doesn't bear out"
 }
+
+test "a long list is cut down to its ends and the values that matter" {
+  expect details("x+1 x+2 x+3 x+4 x+5 x+6 x+7 x+8 x+9; x=1,2,3,5,4,6,7,8,9")
+    == "T1 read x as [1, ..., 5, 4, ..., 9], which has T0's 5 before T0's 4, and not after."
+}
