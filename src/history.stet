@@ -27,6 +27,14 @@ pub type History<K: Key + Copy + Owned> {
   pub readonly transactions: List<Transaction<K>> = [],
   appends: Map<(K, Int), OpId> = Map(),
 }
+  // Every append is in the index, so no two have the same key and value.
+  claim every number, transaction in @transactions {
+    every step, op in transaction.ops {
+      if op is :append(key, value) {
+        @appends.get((key, value)) is some(id) and id.transaction == number and id.step == step
+      }
+    }
+  }
 
 // A transaction appends a value that its key has already been given.
 pub data ReusedValue { value: Int, step: Size }
@@ -43,15 +51,35 @@ pub fn History.new() -> History<K> { History {} }
 // refused, since a read of it wouldn't say which append it saw. The history is then unchanged.
 pub fn History.add(edit self, take transaction: Transaction<K>) -> ignorable Size
     fails ReusedValue {
+  claim if succeeds {
+    result == old @transactions.size
+      and identical(@transactions, old @transactions + [old transaction])
+  } else {
+    identical(self, old self)
+  }
+
   number = @transactions.size
   var added = Map<(K, Int), OpId>()
   for step, op in transaction.ops {
+    invariant every pair, _ in added { not @appends.has(pair) }
+    invariant every done in 0..step {
+      if transaction.ops[done] is :append(key, value) {
+        added.get((key, value)) is some(id) and id.transaction == number and id.step == done
+      }
+    }
+
     :append(key, value) = op else continue
     if @appends.has((key, value)) or added.has((key, value)) { fail ReusedValue { value, step } }
     added[(key, value)] = OpId { transaction: number, step }
   }
 
-  for pair, id in added { @appends[pair] = id }
+  for pair, id in added {
+    invariant every earlier, its in old @appends { @appends.get(earlier) == its }
+    invariant every fresh, its in added { _rest.has(fresh) or @appends.get(fresh) == its }
+
+    @appends[pair] = id
+  }
+
   @transactions.push(transaction)
   number
 }
