@@ -4,6 +4,7 @@ pub module
 
 import ./src/anomaly
 import ./src/describe as wording
+import ./src/execution { Execution }
 import ./src/history
 import ./src/search
 import ./src/verify as verifier
@@ -43,6 +44,19 @@ pub fn verify<K: Key + Copy + Owned>(history: History<K>, accusation: Anomaly) -
 // Returns anomalies that a store at this level can't produce. An empty list means only that nothing
 // was found.
 pub fn check<K: Key + Copy + Owned>(history: History<K>, level: Level) -> List<Anomaly> {
+  claim every found in result {
+    verify(history, found) and Int(found.kind.level) <= Int(level)
+  }
+
+  // No execution at an anomaly's level, or at a stronger one, explains the history.
+  claim every found in result {
+    every execution: Execution {
+      if Int(execution.level) >= Int(found.kind.level) { not execution.explains(history) }
+    }
+  } by {
+    verifier.verified_is_impossible(history, found, execution)
+  }
+
   anomalies = search.find_anomalies(history, level)
   for found in anomalies {
     if not (verify(history, found) and level.is_at_least(found.kind.level)) {

@@ -1,7 +1,27 @@
 // This file is only here for its proofs. A generic function is proved for the types that it's
-// called with, so these calls cover keys of Text. The demo's cover a record, and the rest Int.
-import ./src/history { History, Transaction }
+// called with, so these cover keys of Text. The demo covers a record, and test/large.stet Int.
+import ./isolation { Anomaly, History, Level, Transaction, check, verify }
+import ./src/execution { Execution }
+import ./src/verify as verifier
 
 pub fn add(edit history: History<Text>, take transaction: Transaction<Text>) {
   history.add(transaction)
+}
+
+// However a witness was made, it's rejected if the store could have been right.
+pub proof fn forgery_is_rejected(history: History<Text>, forged: Anomaly, execution: Execution) {
+  require execution.explains(history), Int(execution.level) >= Int(forged.kind.level)
+  claim not verify(history, forged)
+
+  if verify(history, forged) { verifier.verified_is_impossible(history, forged, execution) }
+}
+
+// Running the transactions one at a time is what an execution at these two levels is.
+pub fn check_serial(history: History<Text>, level: Level, serial: Execution) -> List<Anomaly> {
+  proved require serial.explains(history)
+  proved require serial.level is :strict_serializable
+    or (serial.level is :serializable and level is not :strict_serializable)
+  claim result.is_empty()
+
+  check(history, level)
 }

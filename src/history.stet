@@ -86,11 +86,24 @@ pub fn History.add(edit self, take transaction: Transaction<K>) -> ignorable Siz
 
 // Returns how a transaction ended, or none if the history has no such transaction.
 pub fn History.outcome(self, transaction: Size) -> Outcome? {
+  claim if transaction < @transactions.size {
+    result == @transactions[transaction].outcome
+  } else {
+    result is none
+  }
+
   (try @transactions.get(transaction)).outcome
 }
 
 // Returns the operation at a position, or none if the history has no such position.
 pub fn History.op(self, id: OpId) -> read Op<K>? {
+  claim if id.transaction < @transactions.size
+      and id.step < @transactions[id.transaction].ops.size {
+    result is some(op) and identical(op, @transactions[id.transaction].ops[id.step])
+  } else {
+    result is none
+  }
+
   (try @transactions.get(id.transaction)).ops.get(id.step)
 }
 

@@ -1,12 +1,16 @@
 // Checks a witness against a history. It shares nothing with the search that finds witnesses, so
 // a mistake there can't lead to a false accusation.
 
+part soundness
+
 import ./anomaly { Anomaly, Dependency, Flaw, Sighting, Witness, after }
 import ./history { History, OpId }
 
 // Whether the history bears out the witness, and the witness shows the kind of anomaly that's
 // named. It takes any anomaly, however it was made.
 pub fn verify<K: Key + Copy + Owned>(history: History<K>, anomaly: Anomaly) -> Bool {
+  claim never panics
+
   witness = anomaly.witness
   if anomaly.kind != witness.evidence.kind() { return false }
   if not witness.sightings.all(

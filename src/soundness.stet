@@ -1,0 +1,222 @@
+// Proves that `verify` never accepts a witness that some execution could explain.
+
+part of verify
+
+import ./anomaly { Level, kind_of_cycle }
+import ./execution { Execution, appends_by }
+import ./visibility { about_read, is_applied_before, is_visible }
+
+pub proof fn verified_is_impossible<K: Key + Copy + Owned>(
+  history: History<K>,
+  anomaly: Anomaly,
+  execution: Execution,
+) {
+  require verify(history, anomaly), execution.level.is_at_least(anomaly.kind.level)
+  claim not execution.explains(history)
+
+  if execution.explains(history) {
+    witness = anomaly.witness
+    sightings_commit(history, execution, witness)
+    if witness.evidence is :bad_read(read, flaw) { no_flaw(history, execution, read, flaw) }
+    if witness.evidence is :disagreement(read, append, other_read, other_append) {
+      about_sees_first(history, execution, read, append, other_append)
+      about_sees_first(history, execution, other_read, other_append, append)
+    }
+
+    if witness.evidence is :cycle(cycle) { no_cycle(history, execution, witness, cycle) }
+  }
+}
+
+// Values are unique, so a list has an append's value exactly when that append is visible.
+proof fn about_sees<K: Key + Copy + Owned>(
+  history: History<K>,
+  execution: Execution,
+  read: OpId,
+  append: OpId,
+) {
+  require execution.explains(history), execution.commits(read.transaction)
+  claim if sees(history, read, append) { is_visible(execution, read, append) }
+  claim if misses(history, read, append) { not is_visible(execution, read, append) }
+  claim if pair(history, read, append) is not none {
+    execution.view(read) <= execution.position(read.transaction)
+  }
+
+  prove execution.gives_list(history, read)
+
+  if history.op(read) is some(:read(key, _)) { about_read(execution, history, read, key) }
+}
+
+proof fn about_sees_first<K: Key + Copy + Owned>(
+  history: History<K>,
+  execution: Execution,
+  read: OpId,
+  first: OpId,
+  second: OpId,
+) {
+  require execution.explains(history), execution.commits(read.transaction)
+  require sees_first(history, read, first, second)
+  claim is_visible(execution, read, first)
+    and execution.view(read) <= execution.position(read.transaction)
+  claim if is_visible(execution, read, second) { is_applied_before(execution, first, second) }
+
+  prove execution.gives_list(history, read)
+
+  about_sees(history, execution, read, first)
+  if history.op(read) is some(:read(key, _)) { about_read(execution, history, read, key) }
+}
+
+proof fn sightings_commit<K: Key + Copy + Owned>(
+  history: History<K>,
+  execution: Execution,
+  witness: Witness,
+) {
+  require execution.explains(history)
+  require every transaction, sighting in witness.sightings {
+    shows_commit(history, sighting, transaction)
+  }
+
+  claim every transaction: Size {
+    if surely_committed(history, witness, transaction) { execution.commits(transaction) }
+  } by {
+    if witness.sightings.get(transaction) is some(sighting) {
+      about_sees(history, execution, sighting.read, sighting.append)
+    }
+  }
+}
+
+proof fn no_flaw<K: Key + Copy + Owned>(
+  history: History<K>,
+  execution: Execution,
+  read: OpId,
+  flaw: Flaw,
+) {
+  require execution.explains(history), execution.commits(read.transaction)
+  claim not has_flaw(history, read, flaw)
+
+  if has_flaw(history, read, flaw) {
+    prove execution.gives_list(history, read)
+    if flaw is :garbage(_) | :duplicate(_) and history.op(read) is some(:read(key, _)) {
+      about_read(execution, history, read, key)
+    }
+
+    if flaw is :aborted(append) | :future(append) | :own_missing(append) {
+      about_sees(history, execution, read, append)
+    }
+
+    if flaw is :partial(seen, missed) {
+      about_sees(history, execution, read, seen)
+      about_sees(history, execution, read, missed)
+    }
+
+    if flaw is :reordered(first, second) {
+      about_sees_first(history, execution, read, first, second)
+      about_sees(history, execution, read, second)
+    }
+
+    if flaw is :interleaved(first, between, last) {
+      about_sees_first(history, execution, read, first, between)
+      about_sees_first(history, execution, read, between, last)
+      about_sees(history, execution, read, last)
+    }
+  }
+}
+
+// When a dependency takes hold: at its source's snapshot for a miss, and otherwise at its commit.
+// A snapshot comes just before the first commit that it lacks.
+spec fn moment(execution: Execution, dependency: Dependency) -> Int {
+  if dependency is :missed(_, _) {
+    2 * execution.snapshot(dependency.source()) - 1
+  } else {
+    2 * execution.position(dependency.source())
+  }
+}
+
+// Whether a level makes `second` take hold after `first`, when it follows it in a cycle.
+spec fn is_ordered_at(level: Level, first: Dependency, second: Dependency) -> Bool {
+  match level {
+    :read_committed =>
+      first is :saw(_, _) | :appended_before(_, _, _) and second is not :missed(_, _)
+    :snapshot_isolation => first is not :finished_before(_, _)
+      and not (first is :missed(_, _) and second is :missed(_, _))
+    :serializable => first is not :finished_before(_, _)
+    :strict_serializable => true
+  }
+}
+
+proof fn moment_advances<K: Key + Copy + Owned>(
+  history: History<K>,
+  execution: Execution,
+  first: Dependency,
+  second: Dependency,
+) {
+  require execution.explains(history), is_ordered_at(execution.level, first, second)
+  require is_shown(history, first),
+    first.target() == second.source(),
+    first.source() != first.target()
+  require execution.commits(first.source()), execution.commits(first.target())
+  require execution.commits(first.reader() else first.source())
+  claim moment(execution, first) < moment(execution, second)
+
+  source = first.source()
+  target = first.target()
+  prove execution.order[execution.position(source)] == source
+    and execution.order[execution.position(target)] == target
+  prove execution.snapshot(source) <= execution.position(source)
+    and execution.snapshot(target) <= execution.position(target)
+  if first is :saw(read, append) | :missed(read, append) {
+    about_sees(history, execution, read, append)
+  }
+
+  if first is :appended_before(read, earlier, later) {
+    about_sees_first(history, execution, read, earlier, later)
+    prove execution.keeps_writers_apart(history, earlier, later)
+  }
+
+  if first is :overwrote(read, append, own) {
+    about_sees(history, execution, read, append)
+    prove execution.keeps_writers_apart(history, append, own)
+      and execution.keeps_writers_apart(history, own, append)
+  }
+
+  if first is :finished_before(_, _) { prove execution.keeps_real_time(history, source, target) }
+}
+
+proof fn level_orders_cycle(level: Level, cycle: [Dependency], at: Size) {
+  require at < cycle.size, level.is_at_least(kind_of_cycle(cycle).level)
+  claim is_ordered_at(level, cycle[at], cycle[after(at, cycle.size)])
+}
+
+// Time would have to advance all the way around.
+proof fn no_cycle<K: Key + Copy + Owned>(
+  history: History<K>,
+  execution: Execution,
+  witness: Witness,
+  cycle: [Dependency],
+) {
+  require execution.explains(history), execution.level.is_at_least(kind_of_cycle(cycle).level)
+  require every transaction: Size {
+    if surely_committed(history, witness, transaction) { execution.commits(transaction) }
+  }
+
+  claim not is_cycle(history, witness, cycle)
+
+  if is_cycle(history, witness, cycle) {
+    at = latest(execution, cycle)
+    next = after(at, cycle.size)
+    prove is_binding(history, witness, cycle[at]) and is_binding(history, witness, cycle[next])
+    level_orders_cycle(execution.level, cycle, at)
+    moment_advances(history, execution, cycle[at], cycle[next])
+  }
+}
+
+// Where the dependency that takes hold last is.
+spec fn latest(execution: Execution, cycle: [Dependency]) -> Int {
+  require cycle.size > 0
+  claim 0 <= result < cycle.size
+  claim every step in cycle { moment(execution, step) <= moment(execution, cycle[result]) }
+
+  last = cycle.size - 1
+  if last == 0 { return 0 }
+  best = latest(execution, cycle[..last])
+  if moment(execution, cycle[best]) < moment(execution, cycle[last]) { last } else { best }
+}
