@@ -2,53 +2,72 @@
 // nothing of the checker's.
 import random { Rng }
 import ./anomaly { Level }
-import ./history { History, Op, Outcome, Span, Transaction }
+import ./execution { Execution }
+import ./history { History, Op, OpId, Outcome, Span, Transaction }
 
 type Lists = Map<Text, List<Int>>
 
 // Whether some execution at this level gives every transaction that commits the lists that it read.
 pub fn can_explain(history: History<Text>, level: Level) -> Bool {
-  can_finish(history.transactions, level, [], [Lists()])
+  find_execution(history, level) is not none
 }
 
-// `states` has the store's lists at first, and after each transaction in `order`.
-fn can_finish(
-  all: [Transaction<Text>],
-  level: Level,
-  order: List<Int>,
-  states: List<Lists>,
-) -> Bool {
-  waiting = List.filled_by(all.size, at => at).filter(at => not order.has(at))
+fn find_execution(history: History<Text>, level: Level) -> Execution? {
+  // The proofs would say too little if their idea of a level were stricter than this one.
+  tested claim if result is some(execution) { execution.explains(history) }
+
+  start = Execution { level, order: [], snapshots: Map(), views: Map() }
+  finish(history.transactions, start, [Lists()])
+}
+
+// `states` has the store's lists at first, and after each commit so far.
+fn finish(all: [Transaction<Text>], so_far: Execution, states: List<Lists>) -> Execution? {
+  waiting = List.filled_by(all.size, at => at).filter(at => not so_far.order.has(at))
   owed = waiting.filter(at => all[at].outcome is :committed)
-  owed.is_empty() or waiting.any(at => {
+  if owed.is_empty() { return so_far }
+  for at in waiting {
     transaction = all[at]
-    transaction.outcome is not :aborted
-      and can_commit(transaction, level, states)
-      and not (level is :strict_serializable
-        and owed.any(other => precedes(all[other], transaction)))
-      and can_finish(
-        all,
-        level,
-        order + [at],
-        states + [applied(states[states.size - 1], transaction.ops)],
-      )
-  })
+    is_too_soon =
+      so_far.level is :strict_serializable and owed.any(other => precedes(all[other], transaction))
+    if transaction.outcome is :aborted or is_too_soon { continue }
+    next = with_commit(so_far, at, transaction, states) else continue
+    state = applied(states[states.size - 1], transaction.ops)
+    if finish(all, next, states + [state]) is some(execution) { return execution }
+  }
+
+  none
 }
 
-fn can_commit(transaction: Transaction<Text>, level: Level, states: [Lists]) -> Bool {
+// Returns none if the transaction can't be the next to commit.
+fn with_commit(
+  take execution: Execution,
+  number: Size,
+  transaction: Transaction<Text>,
+  states: [Lists],
+) -> Execution? {
   latest = states[states.size - 1]
   steps = List.filled_by(transaction.ops.size, step => step)
-  match level {
-    :read_committed => steps.all(step => states.any(state => is_right(transaction, step, state)))
-    :snapshot_isolation => states.any(snapshot => {
+  match execution.level {
+    :read_committed => for step in steps {
+      execution.views[OpId { transaction: number, step }] =
+        try states.find_where(state => is_right(transaction, step, state))
+    }
+    :snapshot_isolation => execution.snapshots[number] = try states.find_where(snapshot => {
       steps.all(step => is_right(transaction, step, snapshot))
         and transaction.ops.all(op => match op {
           :append(key, _) => list_in(snapshot, key) == list_in(latest, key)
           :read(_, _) => true
         })
     })
-    :serializable | :strict_serializable => steps.all(step => is_right(transaction, step, latest))
+    :serializable | :strict_serializable => if not steps.all(
+      step => is_right(transaction, step, latest)
+    ) {
+      return none
+    }
   }
+
+  execution.order.push(number)
+  execution
 }
 
 fn is_right(transaction: Transaction<Text>, step: Size, state: Lists) -> Bool {
