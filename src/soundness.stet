@@ -41,8 +41,6 @@ proof fn about_sees<K: Key + Copy + Owned>(
     execution.view(read) <= execution.position(read.transaction)
   }
 
-  prove execution.gives_list(history, read)
-
   if history.op(read) is some(:read(key, _)) { about_read(execution, history, read, key) }
 }
 
@@ -61,7 +59,6 @@ proof fn about_sees_first<K: Key + Copy + Owned>(
 
   prove execution.gives_list(history, read)
 
-  about_sees(history, execution, read, first)
   if history.op(read) is some(:read(key, _)) { about_read(execution, history, read, key) }
 }
 
@@ -157,12 +154,6 @@ proof fn moment_advances<K: Key + Copy + Owned>(
   require execution.commits(first.reader() else first.source())
   claim moment(execution, first) < moment(execution, second)
 
-  source = first.source()
-  target = first.target()
-  prove execution.order[execution.position(source)] == source
-    and execution.order[execution.position(target)] == target
-  prove execution.snapshot(source) <= execution.position(source)
-    and execution.snapshot(target) <= execution.position(target)
   if first is :saw(read, append) | :missed(read, append) {
     about_sees(history, execution, read, append)
   }
@@ -177,8 +168,6 @@ proof fn moment_advances<K: Key + Copy + Owned>(
     prove execution.keeps_writers_apart(history, append, own)
       and execution.keeps_writers_apart(history, own, append)
   }
-
-  if first is :finished_before(_, _) { prove execution.keeps_real_time(history, source, target) }
 }
 
 proof fn level_orders_cycle(level: Level, cycle: [Dependency], at: Size) {
