@@ -165,3 +165,14 @@ fn damage(edit rng: Rng, edit list: List<Int>) {
     else => list.swap(at, rng.below(list.size))
   }
 }
+
+// This also feeds find_execution's claim, which is only tried on the calls that this file's tests
+// make.
+test "each level allows all that a stronger one does" (seed: u64) {
+  var rng = random.new(seed)
+  for round in 0..10 {
+    history = random_history(edit rng, round % 2 == 0)
+    allowed = Level.all.map(level => can_explain(history, level))
+    expect allowed.reversed().is_sorted()
+  }
+}
