@@ -6,6 +6,11 @@
   almost anything.
 - Is a transaction that aborted owed consistent reads? Here it isn't, since optimistic stores abort
   a transaction because of what it read. Its reads are never held against the store.
+- Does read committed let a transaction read its own append on top of a state that another commit
+  then extends? Here it does, as in a store that buffers appends until the commit. So such a read
+  says nothing about where that append ends up.
+- Does snapshot isolation let two blind appends to one key overlap? Here it doesn't, since the first
+  committer wins. A store that merges such appends may be accused at that level.
 
 ## Rules that must always hold
 1. A store is never accused falsely: no execution at an anomaly's level could explain its witness.
@@ -15,3 +20,20 @@
 5. No value is appended to a key twice, so every value that's read names one writer.
 6. The same random numbers give the same transactions.
 7. Inferring dependencies takes time roughly linear in the history's size.
+
+## Other rules that a user would notice
+- A timed-out transaction is held to its reads, and can be part of a cycle, only once a transaction
+  that was reported as committed has read one of its appends.
+- A timed-out transaction's finish time is ignored, since it may commit later. Spans that touch count
+  as overlapping.
+- Each flawed read is reported once, for its first flaw, and so is each read that disagrees with its
+  key's longest. Neither is used to infer dependencies.
+- Transactions that are all on cycles through each other form a tangle, which gives at most one
+  witness of each kind. That's the shortest that up to 32 searches find, after any transaction whose
+  neighbors depend on each other directly has been dropped. So the number of anomalies isn't a count
+  of the store's mistakes, and a large tangle may hold a kind that isn't named.
+- Anomalies are listed from the weakest level up, and then by their first transaction.
+- `describe` quotes a list of more than eight values as its ends and the values that matter.
+- `Plan.observed` leaves out unanswered reads, so a witness's steps count the recorded operations and
+  not the plan's requests.
+- `check` panics if a level's graph would have more than 2^30 nodes or edges.

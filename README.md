@@ -1,3 +1,86 @@
 # isolation
-Tests whether a transactional store isolates transactions as it claims. SPEC.md says what it's for,
-and NOTES.md lists the rules that it keeps.
+Tests whether a transactional store isolates transactions as it claims. It generates transactions that read lists and append unique values, under keys of your own type. You run them, and report what each saw and how it ended. It then names the anomalies, each with a witness that you can check against the history.
+
+Add it to a project with `stet add PATH/TO/THIS/FOLDER you/isolation`.
+
+## Checking a history
+```stet
+import you/isolation { History, Transaction, check, describe }
+
+fn main() {
+  var history = History<Text>.new()
+  history.add(Transaction { ops: [:read("x", []), :append("y", 1)], outcome: :committed })
+  history.add(Transaction { ops: [:read("y", []), :append("x", 2)], outcome: :timed_out })
+  history.add(Transaction { ops: [:read("x", [2])], outcome: :committed })
+  for found in check(history, :serializable) { Console.print(describe(history, found)) }
+}
+```
+```text
+write skew, which serializable forbids:
+  T0 precedes T1: T0 read x as [], which lacks T1's 2.
+  T1 precedes T0: T1 read y as [], which lacks T0's 1.
+  T1 timed out, but it committed: T2 read x as [2], which has T1's 2.
+```
+An empty result means only that nothing was found. `verify(history, anomaly)` checks any anomaly's witness, and uses nothing of the search. `describe` needs a key type that's `Shown`.
+
+## Testing a store
+```stet
+import random
+import you/isolation { History, Plan, Transaction, Workload, check }
+
+fn key_of(number: Int) -> Text { "list-{number}" }
+
+// Your code goes here. This store runs one transaction at a time, so it passes.
+fn run(edit store: Map<Text, List<Int>>, plan: Plan<Text>) -> Transaction<Text> {
+  var lists = List<List<Int>>()
+  for request in plan.requests {
+    match request {
+      :append(key, value) => store.get_or_insert(key, []).push(value)
+      :read(key) => lists.push(store.get(key) else [])
+    }
+  }
+
+  plan.observed(lists, :committed)
+}
+
+fn main() {
+  var workload = Workload<Text>.new(key_of), rng = random.new(1)
+  var store = Map<Text, List<Int>>(), history = History<Text>.new()
+  for _ in 0..1000 { history.add(run(edit store, workload.next(() => rng.next()))) }
+  for plan in workload.final_reads() { history.add(run(edit store, plan)) }
+  Console.print("{check(history, :serializable).size} anomalies")
+}
+```
+demo/ does the same with interleaved players, aborts and timeouts, against stores at four levels. `Options` sets how many keys are in use, how long transactions are, the share of reads, and when a key is replaced by a fresh one.
+
+The verdict is only as true as the history:
+- Start with empty lists, and record every transaction that was sent, in any order.
+- Report `:aborted` only if the transaction certainly took no effect. If in doubt, report `:timed_out`.
+- Don't retry a plan. Take the next one, since a history refuses a value that its key has already been given.
+- For strict serializability, give each transaction a `Span`, from one clock that all clients share. One without a span isn't held to real time.
+
+## Levels and anomalies
+At every level, transactions commit in some order, and a list is their appends in that order. A read returns the list as of some earlier commit, followed by its own transaction's appends so far. Each row also forbids the anomalies in the rows above it.
+
+| Level | What else it promises | Anomalies |
+|-|-|-|
+| `read_committed` | Nothing | `garbage_read`, `duplicate_value`, `aborted_read` (G1a), `intermediate_read` (G1b), `future_read`, `missed_own_append`, `reordered_appends`, `incompatible_order`, `write_cycle` (G0), `circular_information_flow` (G1c) |
+| `snapshot_isolation` | A transaction reads one snapshot, and two that append to the same key don't overlap | `lost_update`, `read_skew` (G-single, which includes a non-repeatable read), `long_fork` (G-nonadjacent) |
+| `serializable` | The snapshot is the state just before the transaction's own commit | `write_skew` (G2-item) |
+| `strict_serializable` | A transaction that was acknowledged precedes all that began later | `stale_read`, `time_travel` |
+
+src/execution.stet defines the levels exactly, and src/anomaly.stet the witnesses.
+
+Inferring dependencies takes time roughly linear in the history's size. A million of the demo's transactions took 1.3 s to check when clean, and 4.7 s with 150,000 anomalies. The slowest shape that was tried, a cycle through all of a million transactions, took under 30 s. Each witness is then verified, which can take a pass over each list that it cites.
+
+## What's proved
+- If `verify` accepts a witness, however it was made, no execution at its level or a stronger one explains the history. Such an execution may commit a timed-out transaction or not. `verify` never panics.
+- So `check` never accuses a store falsely, and never accuses a serial history. (At the strict level, the serial order has to respect the spans.) This is checked on every call: `check` verifies each witness, and would panic rather than return a bad one.
+- A history never has two appends of one value to a key. `add` stores the transaction as it's given, or else changes nothing.
+
+The proofs are checked for keys of Int, Text and a record.
+
+## What's only tested
+- That anomalies are found, and that `check` doesn't panic. On small random histories that end by reading every list, it accuses exactly those that a search of all commit orders can't explain.
+- That the proofs' levels allow every execution that this search finds.
+- An anomaly's name within its level, the shortening and wording of witnesses, the generator, that `add` accepts fresh values, and the running time.
