@@ -156,3 +156,19 @@ test "the weakest level's anomalies come first, and then the earliest" {
   expect found_in("x= y+1; y= x+1; a= a+1; a= a+2; b+1; b= b=1; c=1")
     == "garbage_read lost_update read_skew write_skew"
 }
+
+test "keys may be numbers" {
+  var numbered = History<Int>.new()
+  numbered.add(Transaction { ops: [:read(7, [1])], outcome: :committed })
+  expect describe(numbered, check(numbered, :read_committed)[0]) == """
+    garbage read, which read committed forbids:
+      T0 read 7 as [1], which has 1, though nobody appended it.
+    """
+}
+
+test "a refusal says what was wrong" {
+  expect "{ReusedValue { value: 5, step: 1 }}"
+    == "step 1 appends 5 to a key again, but a value can be used only once, even in a retry"
+  expect "{WrongListCount { reads: 2, lists: 1 }}"
+    == "a transaction with 2 reads can't have returned 1 list"
+}

@@ -84,3 +84,17 @@ test "a transaction only precedes another in real time if its commit was acknowl
   expect not accepts("x+1; x= 3..4", stale)
   expect not accepts("x+1 1..2 timed_out; x= 3..4; x=1", stale, [sighting])
 }
+
+test "evidence that cites the wrong operations, or ones that don't exist, is rejected" {
+  wrong = each(
+    Dependency.missed(op(0, 1), op(1, 1)),
+    Dependency.missed(op(0), op(1)),
+    Dependency.missed(op(0, 7), op(1, 1)),
+    Dependency.appended_before(op(1), op(0), op(1, 1)),
+    Dependency.appended_before(op(1), op(0, 1), op(1, 7)),
+    Dependency.overwrote(op(0), op(1, 1), op(0, 1)),
+  )
+
+  expect not accepts("x= y+1; y= x+1", :cycle([wrong, :missed(op(1), op(0, 1))]))
+  expect not accepts("1..2", :cycle([:finished_before(0, 7), :finished_before(7, 0)]))
+}
