@@ -147,6 +147,13 @@ test "a timed-out transaction may commit after its client gave up, but not befor
   expect found_in("x=1 1..2; x+1 3..4 timed_out") == "time_travel"
 }
 
+test "a timed-out plan's time travel is caught" {
+  var history = history_of("x=1 1..2")
+  plan = Plan<Text> { requests: [:append("x", 1), :read("y")] }
+  history.add(plan.observed([], :timed_out, Span { started: 3, finished: 4 }))
+  expect check(history, :strict_serializable).map(found => found.kind) == [:time_travel]
+}
+
 test "times and values may be any Int" {
   (low, high) = (Int.min_value(), Int.max_value())
   expect found_in("x+{low} {low}..{low}; x= {high}..{high}") == "stale_read"

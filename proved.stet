@@ -1,11 +1,20 @@
 // This file is only here for its proofs. A generic function is proved for the types that it's
 // called with, so these cover keys of Text. The demo covers a record, and test/large.stet Int.
-import ./isolation { Anomaly, History, Level, Transaction, check, verify }
+import ./isolation { Anomaly, History, Level, Outcome, Plan, Span, Transaction, check, verify }
 import ./src/execution { Execution }
 import ./src/verify as verifier
 
 pub fn add(edit history: History<Text>, take transaction: Transaction<Text>) {
   history.add(transaction)
+}
+
+pub fn observed(
+  plan: Plan<Text>,
+  lists: [List<Int>],
+  outcome: Outcome,
+  span: Span?,
+) -> Transaction<Text> {
+  plan.observed(lists, outcome, span)
 }
 
 // However a witness was made, it's rejected if the store could have been right.

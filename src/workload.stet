@@ -93,13 +93,25 @@ pub fn Plan.observed<K: Copy + Owned>(
   outcome: Outcome,
   span: Span? = none,
 ) -> Transaction<K> fails WrongListCount {
+  spec unanswered = reads_in(@requests) - lists.size
+  claim fails == (unanswered < 0 or (unanswered > 0 and outcome is :committed))
+  claim if succeeds { result.outcome == outcome and result.span == span }
+  claim if succeeds {
+    result.ops.size == @requests.size - unanswered
+      and every at in 0..@requests.size { is_recorded(@requests, at, lists, result.ops) }
+  }
+
   reads = @requests.count(request => request is :read(_))
   if lists.size > reads or (outcome is :committed and lists.size < reads) {
     fail WrongListCount { reads, lists: lists.size }
   }
 
   var ops = List<Op<K>>(), answered = 0
-  for request in @requests {
+  for done, request in @requests {
+    invariant answered == min(reads_in(@requests[..done]), lists.size)
+    invariant ops.size == done - reads_in(@requests[..done]) + answered
+    invariant every at in 0..done { is_recorded(@requests, at, lists, ops) }
+
     match request {
       :append(key, value) => ops.push(:append(key, value))
       :read(key) => if lists.get(answered) is some(list) {
@@ -110,4 +122,24 @@ pub fn Plan.observed<K: Copy + Owned>(
   }
 
   Transaction { ops, outcome, span }
+}
+
+spec fn reads_in<K>(requests: [Request<K>]) -> Int {
+  requests.count(request => request is :read(_))
+}
+
+// Whether a request is in its place in `ops`, which is its own position less the unanswered reads
+// before it. The nth read has the nth list, and has no place if there are fewer lists than that.
+spec fn is_recorded<K>(requests: [Request<K>], at: Size, lists: [List<Int>], ops: [Op<K>]) -> Bool {
+  request = requests.get(at) else return false
+  earlier_reads = reads_in(requests[..at])
+  op = ops.get(at - max(earlier_reads - lists.size, 0))
+  match request {
+    :append(key, value) =>
+      op is some(:append(its_key, its_value)) and identical(its_key, key) and its_value == value
+    :read(key) => earlier_reads >= lists.size
+      or (op is some(:read(its_key, list))
+        and identical(its_key, key)
+        and list == lists[earlier_reads])
+  }
 }

@@ -70,6 +70,12 @@ test "a transaction that was cut short keeps all of its appends" {
   expect transaction.ops == [:read(7, [1]), :append(7, 2), :append(8, 3)]
 }
 
+test "the outcome and the span are kept, however the transaction ended" {
+  (outcome, span) = (each(Outcome.all), Span { started: 3, finished: 4 })
+  transaction = sample.observed([[1], []], outcome, span)
+  expect transaction.outcome == outcome and transaction.span == span
+}
+
 test "lists that don't match the reads are refused" {
   expect sample.observed([[1]], :committed) fails WrongListCount { reads: 2, lists: 1 }
   expect sample.observed([[], [], []], :aborted) fails WrongListCount { reads: 2, lists: 3 }
