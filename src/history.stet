@@ -36,6 +36,25 @@ pub type History<K: Key + Copy + Owned> {
     }
   }
 
+  // The index has nothing else, so it can't refuse a fresh value or hide a garbage read.
+  claim every pair, id in @appends {
+    id.transaction < @transactions.size
+      and appends_at(@transactions[id.transaction].ops, id.step, pair.0, pair.1)
+  }
+
+spec fn appends_at<K: Key>(ops: [Op<K>], step: Size, key: K, value: Int) -> Bool {
+  ops.get(step) is some(:append(its_key, its_value)) and its_key == key and its_value == value
+}
+
+// Whether a step appends a value that its key got earlier in `ops`, or from a recorded transaction.
+spec fn is_reuse<K: Key>(recorded: [Transaction<K>], ops: [Op<K>], step: Size) -> Bool {
+  ops.get(step) is some(:append(key, value))
+    and ((any earlier in 0..step { appends_at(ops, earlier, key, value) })
+      or any other in recorded {
+        any at in 0..other.ops.size { appends_at(other.ops, at, key, value) }
+      })
+}
+
 // A transaction appends a value that its key has already been given.
 pub data ReusedValue { value: Int, step: Size }
 
@@ -51,6 +70,8 @@ pub fn History.new() -> History<K> { History {} }
 // refused, since a read of it wouldn't say which append it saw. The history is then unchanged.
 pub fn History.add(edit self, take transaction: Transaction<K>) -> ignorable Size
     fails ReusedValue {
+  spec ops = old transaction.ops
+  claim fails == any step in 0..ops.size { is_reuse(old @transactions, ops, step) }
   claim if succeeds {
     result == old @transactions.size
       and identical(@transactions, old @transactions + [old transaction])
@@ -62,6 +83,11 @@ pub fn History.add(edit self, take transaction: Transaction<K>) -> ignorable Siz
   var added = Map<(K, Int), OpId>()
   for step, op in transaction.ops {
     invariant every pair, _ in added { not @appends.has(pair) }
+    invariant every pair, id in added {
+      id.transaction == number and id.step < step and appends_at(ops, id.step, pair.0, pair.1)
+    }
+
+    invariant every done in 0..step { not is_reuse(@transactions, ops, done) }
     invariant every done in 0..step {
       if transaction.ops[done] is :append(key, value) {
         added.get((key, value)) is some(id) and id.transaction == number and id.step == done
@@ -76,6 +102,9 @@ pub fn History.add(edit self, take transaction: Transaction<K>) -> ignorable Siz
   for pair, id in added {
     invariant every earlier, its in old @appends { @appends.get(earlier) == its }
     invariant every fresh, its in added { _rest.has(fresh) or @appends.get(fresh) == its }
+    invariant every each, its in @appends {
+      (old @appends).get(each) == its or added.get(each) == its
+    }
 
     @appends[pair] = id
   }
