@@ -77,6 +77,7 @@ Inferring dependencies takes time roughly linear in the history's size. A millio
 - If `verify` accepts a witness, however it was made, no execution at its level or a stronger one explains the history. Such an execution may commit a timed-out transaction or not. `verify` never panics.
 - So `check` never accuses a store falsely, and never accuses a serial history. (At the strict level, the serial order has to respect the spans.) This is checked on every call: `check` verifies each witness, and would panic rather than return a bad one.
 - A history never has two appends of one value to a key. `add` refuses a transaction only if it reuses a value, and then changes nothing. Otherwise it stores the transaction as it's given.
+- A workload never gives the same value twice, and each plan has from one to `max_steps` requests. The compiler checks that it reads no clock or random source of its own.
 - `Plan.observed` records the outcome and the span as they're given, every append, and each answered read with its own list, all in the plan's order and with nothing added. It fails only if there are more lists than reads, or fewer for a transaction that committed.
 
 The proofs are checked for keys of Int, Text and a record.
@@ -84,4 +85,4 @@ The proofs are checked for keys of Int, Text and a record.
 ## What's only tested
 - That anomalies are found, and that `check` doesn't panic. On small random histories that end by reading every list, it accuses exactly those that a search of all commit orders can't explain.
 - That the proofs' levels allow every execution that this search finds.
-- An anomaly's name within its level, the shortening and wording of witnesses, the generator, and the running time.
+- An anomaly's name within its level, the shortening and wording of witnesses, the generator's choice of keys and operations, and the running time.

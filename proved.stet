@@ -1,12 +1,16 @@
 // This file is only here for its proofs. A generic function is proved for the types that it's
 // called with, so these cover keys of Text. The demo covers a record, and test/large.stet Int.
-import ./isolation { Anomaly, History, Level, Outcome, Plan, Span, Transaction, check, verify }
+import ./isolation {
+  Anomaly, History, Level, Outcome, Plan, Span, Transaction, Workload, check, verify,
+}
 import ./src/execution { Execution }
 import ./src/verify as verifier
 
 pub fn add(edit history: History<Text>, take transaction: Transaction<Text>) {
   history.add(transaction)
 }
+
+pub fn next(edit workload: Workload<Text>, draw: fn() -> u64) -> Plan<Text> { workload.next(draw) }
 
 pub fn observed(
   plan: Plan<Text>,

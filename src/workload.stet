@@ -31,19 +31,29 @@ pub type Workload<K: Owned> {
   key_count: Size,
   last_value: Int = 0,
 }
+  // Nothing takes the count back, so that a value could be handed out again.
+  claim every method { @last_value >= old @last_value }
 
 // `key_of` makes the user's keys from the numbers 0, 1, 2 and so on. Values are unique across all
 // keys, so it may give the same key for several numbers.
-pub fn Workload.new(take key_of: fn(Int) -> K, options: Options = Options {}) -> Workload<K> {
+pub fn Workload.new(take key_of: fn(Int) -> K, options: Options = Options {}) -> Workload<K>
+    uses nothing {
   live = List.filled_by(options.live_keys, number => LiveKey { number })
   Workload { key_of, options, live, key_count: live.size }
 }
 
 // Returns the next transaction to run. `draw` supplies the random numbers, and is the only
 // source of chance.
-pub fn Workload.next(edit self, draw: fn() -> u64) -> Plan<K> {
+pub fn Workload.next(edit self, draw: fn() -> u64) -> Plan<K> uses nothing {
+  claim 1 <= result.requests.size <= @options.max_steps
+
+  // Values only rise, within a plan and from one plan to the next, so none is used twice.
+  claim values_rise(result.requests, old @last_value, @last_value)
+
   var requests = List<Request<K>>()
-  for _ in 0..=below(draw(), @options.max_steps) {
+  for done in 0..=below(draw(), @options.max_steps) {
+    invariant requests.size == done and values_rise(requests, old @last_value, @last_value)
+
     slot = below(draw(), @live.size)
     key = @key_of(@live[slot].number)
     if below(draw(), 100) < @options.read_percent {
@@ -58,6 +68,17 @@ pub fn Workload.next(edit self, draw: fn() -> u64) -> Plan<K> {
   Plan { requests }
 }
 
+// Whether the appended values are in rising order, all above `low` and none above `high`.
+spec fn values_rise<K>(requests: [Request<K>], low: Int, high: Int) -> Bool {
+  low <= high and every at, request in requests {
+    if request is :append(_, value) {
+      low < value <= high and every earlier in 0..at {
+        if requests[earlier] is :append(_, other) { other < value }
+      }
+    }
+  }
+}
+
 fn below(random: u64, limit: Positive) -> Int { Int(random % u64(limit)) }
 
 fn Workload.count_append(edit self, slot: Size) {
@@ -70,7 +91,7 @@ fn Workload.count_append(edit self, slot: Size) {
 
 // Returns a transaction for each key so far, which only reads it. Run these last, once any faults
 // have healed, since they reveal the order of the appends that nothing else has read.
-pub fn Workload.final_reads(self) -> List<Plan<K>> {
+pub fn Workload.final_reads(self) -> List<Plan<K>> uses nothing {
   List.filled_by(@key_count, number => Plan<K> { requests: [:read(@key_of(number))] })
 }
 

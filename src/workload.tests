@@ -12,6 +12,11 @@ test "the random numbers alone decide the transactions" (seed: u64) {
   expect generate(seed, Options {}, 50) != generate(seed +% 1, Options {}, 50)
 }
 
+test "the caller may draw its numbers from a port, though the generator uses none" {
+  var workload = Workload<Text>.new(name_of)
+  expect not workload.next(() => u64(Random.below(1000))).requests.is_empty()
+}
+
 type Small = Int where 1 <= it <= 6
 
 test "any numbers give unique values, within the options' limits" (
@@ -43,6 +48,22 @@ test "the share of reads follows the option" {
   (read_percent, least, most) = each((0, 0, 0), (30, 250, 350), (100, 1000, 1000))
   transactions = generate(1, Options { max_steps: 1, read_percent }, 1000)
   expect least <= transactions.count(plan => plan.requests[0] is :read(_)) <= most
+}
+
+test "every length up to the limit is generated" {
+  sizes = generate(1, Options { max_steps: 5 }, 200).map(plan => plan.requests.size)
+  expect Set.of(sizes) == Set.of([1, 2, 3, 4, 5])
+}
+
+test "a key stays in use until it has had all of its appends" {
+  options = Options { live_keys: 3, max_steps: 1, read_percent: 0, appends_per_key: 4 }
+  var appends = Map<Text, Int>(), most_in_use = 0
+  for plan in generate(1, options, 200) {
+    if plan.requests is [:append(key, _)] { appends.increment(key) }
+    most_in_use = max(most_in_use, appends.count((_, count) => count < 4))
+  }
+
+  expect most_in_use == 3
 }
 
 test "without a limit on appends, the keys never change" {
