@@ -26,8 +26,9 @@
   that was reported as committed has read one of its appends.
 - A timed-out transaction's finish time is ignored, since it may commit later. Spans that touch count
   as overlapping.
-- Each flawed read is reported once, for its first flaw, and so is each read that disagrees with its
-  key's longest. Neither is used to infer dependencies.
+- Each flawed read is reported once: for its first bad value, or else for an append that it lacks,
+  or else for its order. So is each read that disagrees with its key's longest, which is the first of
+  those that have the most of other transactions' values. Neither is used to infer dependencies.
 - Transactions that are all on cycles through each other form a tangle, which gives at most one
   witness of each kind. That's the shortest that up to 32 searches find, after any transaction whose
   neighbors depend on each other directly has been dropped. So the number of anomalies isn't a count

@@ -21,6 +21,14 @@ test "a read that's impossible by itself is named" {
   expect found_in("x+1 x+3; x+2; x=1,2,3") == "write_cycle"
 }
 
+test "a read with several flaws is named for its first bad value, then for a gap, then for disorder" {
+  expect found_in("x+1 aborted; x=1,7") == "aborted_read"
+  expect found_in("x+1 aborted; x=7,1") == "garbage_read"
+  expect found_in("x+1 x+2; x=1,7") == "garbage_read"
+  expect found_in("x+1 x+2; x+3 x=1") == "missed_own_append"
+  expect found_in("x+1 x+2 x+3; x=2,1") == "intermediate_read"
+}
+
 test "a transaction sees its own appends as it makes them" {
   expect found_in("x+1; x=1 x+2 x=1,2 x+3 x=1,2,3; x=1,2,3") == ""
 }

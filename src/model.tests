@@ -5,7 +5,7 @@ import ./anomaly { Level }
 import ./execution { Execution }
 import ./history { History, Op, OpId, Outcome, Span, Transaction }
 
-type Lists = Map<Text, List<Int>>
+pub type Lists = Map<Text, List<Int>>
 
 // Whether some execution at this level gives every transaction that commits the lists that it read.
 pub fn can_explain(history: History<Text>, level: Level) -> Bool {
@@ -79,9 +79,9 @@ fn precedes(a: Transaction<Text>, b: Transaction<Text>) -> Bool {
   a.span is some(first) and b.span is some(second) and first.finished < second.started
 }
 
-fn list_in(state: Lists, key: Text) -> List<Int> { state.get(key) else [] }
+pub fn list_in(state: Lists, key: Text) -> List<Int> { state.get(key) else [] }
 
-fn applied(state: Lists, ops: [Op<Text>]) -> Lists {
+pub fn applied(state: Lists, ops: [Op<Text>]) -> Lists {
   var next = state
   for op in ops {
     if op is :append(key, value) { next.get_or_insert(key, []).push(value) }
@@ -157,7 +157,7 @@ fn fill_reads(edit rng: Rng, edit transaction: Transaction<Text>, states: [Lists
   }
 }
 
-fn damage(edit rng: Rng, edit list: List<Int>) {
+pub fn damage(edit rng: Rng, edit list: List<Int>) {
   at = rng.below(list.size)
   match rng.below(4) {
     0 => _ = list.remove(at)

@@ -1,0 +1,99 @@
+// Makes histories of a realistic length. Their faults are rare and local, so that most of a history
+// is sound, and a missed anomaly isn't hidden inside one great tangle.
+import random { Rng }
+import ./history { History, Op, Outcome, Span, Transaction }
+import ./model { Lists, applied, damage, list_in }
+
+// How often each thing goes wrong.
+data Faults { stale: F64, torn: F64, damaged: F64, late_append: F64, wrong_clock: F64 }
+
+// Each history has its own mix of faults, and its own length of lists.
+pub fn long_history(edit rng: Rng, size: Size) -> History<Text> {
+  faults = Faults {
+    stale: rate(edit rng),
+    torn: rate(edit rng),
+    damaged: rate(edit rng),
+    late_append: rate(edit rng),
+    wrong_clock: rate(edit rng),
+  }
+
+  transactions_per_key = [2, 8, size][rng.below(3)]
+  var all = List.filled_by(size, number => {
+    random_transaction(edit rng, faults, number, number / transactions_per_key)
+  })
+
+  states = commit_in_turn(edit rng, faults, all)
+  for number, edit transaction in all {
+    fill_reads(edit rng, faults, edit transaction, states, number)
+  }
+
+  rng.shuffle(edit all)
+  var history = History<Text>.new()
+  for transaction in all {
+    history.add(transaction) catch e { panic("{e}") }
+  }
+
+  history
+}
+
+fn rate(edit rng: Rng) -> F64 { [0.0, 0.0, 0.04, 0.2][rng.below(4)] }
+
+// Transaction n commits at the time 10n, and its span has that time unless its clock is wrong.
+fn random_transaction(
+  edit rng: Rng,
+  faults: Faults,
+  number: Int,
+  first_key: Int,
+) -> Transaction<Text> {
+  ops = List.filled_by(rng.between(1, 5), step => {
+    key = "k{first_key + rng.below(4)}"
+    if rng.chance(0.55) { Op<Text>.read(key, []) } else { Op<Text>.append(key, 10 * number + step) }
+  })
+
+  outcome: Outcome = match rng.below(12) {
+    0 => :aborted
+    1 | 2 => :timed_out
+    else => :committed
+  }
+
+  now = 10 * (number + if rng.chance(faults.wrong_clock) { rng.between(-8, 8) } else { 0 })
+  span = Span { started: now - 5 * rng.below(4), finished: now + 5 * rng.below(4) }
+  Transaction { ops, outcome, span: if rng.chance(0.9) { span } else { none } }
+}
+
+// Returns the store's lists at first, and after each transaction.
+fn commit_in_turn(edit rng: Rng, faults: Faults, all: [Transaction<Text>]) -> List<Lists> {
+  var states: List<Lists> = [Lists()], late = List<Op<Text>>()
+  for transaction in all {
+    takes_effect = match transaction.outcome {
+      :committed => true
+      :aborted => rng.chance(faults.damaged)
+      :timed_out => rng.chance(0.6)
+    }
+
+    // A transaction's last steps may be applied only after the next one's first.
+    var ops: List<Op<Text>> = if takes_effect { transaction.ops } else { [] }
+    rest = ops.split_off(if rng.chance(faults.late_append) { ops.size / 2 } else { ops.size })
+    states.push(applied(states[states.size - 1], ops + replace(edit late, rest)))
+  }
+
+  states
+}
+
+// A stale transaction reads one earlier state, and a torn read comes from any state nearby.
+fn fill_reads(
+  edit rng: Rng,
+  faults: Faults,
+  edit transaction: Transaction<Text>,
+  states: [Lists],
+  number: Int,
+) {
+  snapshot = number - if rng.chance(faults.stale) { rng.between(1, 6) } else { 0 }
+  for step in 0..transaction.ops.size {
+    :read(key, _) = copy transaction.ops[step] else continue
+    at = if rng.chance(faults.torn) { number + rng.between(-4, 4) } else { snapshot }
+    var list = list_in(applied(states[at.clamp(0, states.size - 1)], transaction.ops[..step]), key)
+    if not list.is_empty() and rng.chance(faults.damaged) { damage(edit rng, edit list) }
+    transaction.ops[step] = :read(key, list)
+  }
+}
