@@ -1,9 +1,13 @@
+import random
 import ./anomaly { Evidence }
 import ./by_key
 import ./commits { Commits }
+import ./faulty_store { long_history }
 import ./history { History }
+import ./model { random_history }
 import ./notation { history_of }
 import ./order { recover }
+import ./reference { reference_for }
 import ./timeline { times_in }
 
 fn precedence_in(history: History<Text>, level: Level) -> Precedence {
@@ -28,6 +32,21 @@ test first_with_a_cycle {
   "x+1 y+1; x=1 y="               => :snapshot_isolation
   "x= y+1; y= x+1"                => :serializable
   "x+1 1..2; x= 3..4"             => :strict_serializable
+}
+
+test "the graph has a path wherever one with an edge for every dependency does, and nowhere else" (
+  seed: u64,
+  is_long: Bool,
+) {
+  var rng = random.new(seed)
+  history = if is_long { long_history(edit rng, 100) } else { random_history(edit rng, false) }
+  reference = reference_for(history)
+  for level in Level.all {
+    (built, full) = (precedence_in(history, level).graph, reference.graph_at(level))
+    for node in 0..full.node_count {
+      expect built.reached([node])[..full.node_count] == full.reached([node])
+    }
+  }
 }
 
 test "many readers that miss many writers don't need an edge for each pair" {

@@ -1,11 +1,19 @@
 // A slow, plain statement of what a history shows. Unlike the model, it takes polynomial time, so
 // it can judge a long history. It calls nothing of the checker's.
+import graph { Graph }
+import ./anomaly { Level }
 import ./history { History, Op, OpId, Transaction }
 
+// Why one transaction has to precede another, from the strongest reason to the weakest.
+pub type Bond = appended_before | saw | overwrote | missed | finished_before
+
 pub data Reference {
+  transaction_count: Size,
   // The reads that are impossible by themselves, and those that disagree with their key's longest.
   flawed: List<OpId> = [],
   disagreeing: List<OpId> = [],
+  // The strongest bond from each source to each target, for every pair that has one.
+  bonds: Map<(Size, Size), Bond> = Map(),
 }
 
 // A flawless read, and the other transactions whose appends it has, in its list's order.
@@ -15,7 +23,7 @@ pub fn reference_for(history: History<Text>) -> Reference {
   all = history.transactions
   writer_of = writers_in(all)
   known = known_commits(all, writer_of)
-  var reference = Reference {}, sights = List<Sight>()
+  var reference = Reference { transaction_count: all.size }, sights = List<Sight>()
   for transaction in known {
     for step, op in all[transaction].ops {
       :read(key, list) = op else continue
@@ -28,10 +36,84 @@ pub fn reference_for(history: History<Text>) -> Reference {
   }
 
   for sight in sights {
-    if not agrees_with_longest(sight, sights) { reference.disagreeing.push(sight.read) }
+    if agrees_with_longest(sight, sights) {
+      writers = known.filter(number => not appended(all[number].ops, sight.key).is_empty())
+      reference.add_bonds(sight, writers)
+    } else {
+      reference.disagreeing.push(sight.read)
+    }
+  }
+
+  for source in known {
+    for target in known {
+      if was_acknowledged_before(all[source], all[target]) {
+        reference.add_bond(source, target, :finished_before)
+      }
+    }
   }
 
   reference
+}
+
+// `writers` is all the transactions that are known to have committed an append to the read's key.
+fn Reference.add_bonds(edit self, sight: Sight, writers: [Size]) {
+  reader = sight.read.transaction
+  var later = copy writers
+  for writer in sight.writers.filter(each => writers.has(each)) {
+    @add_bond(writer, reader, :saw)
+    later.retain(other => other != writer)
+    for other in later { @add_bond(writer, other, :appended_before) }
+  }
+
+  for unseen in later {
+    @add_bond(reader, unseen, if writers.has(reader) { :overwrote } else { :missed })
+  }
+}
+
+fn Reference.add_bond(edit self, source: Size, target: Size, bond: Bond) {
+  if source == target { return }
+  edit strongest = @bonds.get_or_insert((source, target), bond)
+  if Int(bond) < Int(strongest) { strongest = bond }
+}
+
+fn was_acknowledged_before(a: Transaction<Text>, b: Transaction<Text>) -> Bool {
+  a.outcome is :committed
+    and a.span is some(first)
+    and b.span is some(second)
+    and first.finished < second.started
+}
+
+// Node n is transaction n's commit. Only under snapshot isolation is its snapshot another node.
+pub fn Reference.snapshot(self, level: Level, transaction: Size) -> Size {
+  if level is :snapshot_isolation { @transaction_count + transaction } else { transaction }
+}
+
+// The graph of what has to precede what at a level, with an edge for every bond that it keeps.
+pub fn Reference.graph_at(self, level: Level) -> Graph {
+  var edges = List<(Int, Int)>()
+  if level is :snapshot_isolation {
+    for number in 0..@transaction_count { edges.push((@snapshot(level, number), number)) }
+  }
+
+  for (source, target), bond in @bonds {
+    if not keeps(level, bond) { continue }
+    edges.push(
+      if bond is :missed {
+        (@snapshot(level, source), target)
+      } else {
+        (source, @snapshot(level, target))
+      }
+    )
+  }
+
+  Graph.from_edges(@snapshot(level, @transaction_count), edges) else panic("every node is in range")
+}
+
+table keeps(level: Level, bond: Bond) -> Bool {
+  :strict_serializable | _                     => true
+  _                    | :finished_before      => false
+  :read_committed      | :overwrote or :missed => false
+  _                    | _                     => true
 }
 
 type WriterOf = Map<(Text, Int), Size>
