@@ -179,3 +179,28 @@ fn agrees_with_longest(sight: Sight, sights: [Sight]) -> Bool {
 
   sight.writers == longest.first_items(sight.writers.size)
 }
+
+// The transactions of each tangle at a level. Under snapshot isolation, one may be in two tangles:
+// by its snapshot, and by its commit.
+pub fn Reference.tangles_at(self, level: Level) -> List<Set<Size>> {
+  @graph_at(level)
+    .strongly_connected_components()
+    .to_lists()
+    .filter(nodes => nodes.size > 1)
+    .map(nodes => Set.of(nodes.map(node => Size(node % @transaction_count))))
+}
+
+// The weakest level that forbids a ring of transactions, or none if some neighbors have no bond.
+pub fn Reference.level_of(self, ring: [Size]) -> Level? {
+  var bonds = List<Bond>()
+  for at, source in ring {
+    bonds.push(try @bonds.get((source, ring[(at + 1) % ring.size])))
+  }
+
+  if bonds.has(:finished_before) { return :strict_serializable }
+  for at, bond in bonds {
+    if bond is :missed and bonds[(at + 1) % bonds.size] is :missed { return :serializable }
+  }
+
+  if bonds.has(:missed) or bonds.has(:overwrote) { :snapshot_isolation } else { :read_committed }
+}
