@@ -145,6 +145,12 @@ test "strict serializability holds the store to real time" {
   expect check(history_of("x+1 1..2; x= 3..4"), :serializable).is_empty()
 }
 
+test "real time holds however many transactions finish in between" {
+  others = List.filled_by(300, n => "1..{n + 3}").join(";")
+  expect found_in("x+1 1..2; {others}; x= 400..401") == "stale_read"
+  expect found_in("{others}; x=1 400..401; x+1 402..403") == "time_travel"
+}
+
 test "transactions that touch in time, or have no span, may go in either order" {
   expect found_in("x+1 1..3; x= 3..4") == ""
   expect found_in("x+1; x= 3..4") == ""

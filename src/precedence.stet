@@ -99,22 +99,69 @@ fn Builder.add_misses(edit self, order: Order) {
 // A transaction precedes all that began after it finished. A chain of relays stands for the passing
 // of time, with one for each finish.
 fn Builder.add_real_time(edit self, times: [Times]) {
+  // However many finishes lie between two transactions, the chain leads from one to the other.
+  spec first_relay = old @node_count
+  claim is_chain(@edges, first_relay, @node_count)
+  claim every a, earlier in times {
+    every b, later in times {
+      if earlier.precedes(later) {
+        any on in first_relay..@node_count {
+          @edges.has((a, on)) and any off in on..@node_count { @edges.has((off, b)) }
+        }
+      }
+    }
+  }
+
+  // The dependencies that were already there are kept.
+  claim (old @edges).is_prefix_of(@edges)
+
   var finishes = List<(Int, Size)>()
   for transaction, each in times {
+    invariant every done in 0..transaction {
+      if times[done].finished is some(finished) { finishes.has((finished, done)) }
+    }
+
     if each.finished is some(finished) { finishes.push((finished, transaction)) }
   }
 
   finishes.sort_by_int(finish => finish.0)
   first = @node_count
-  for (_, transaction) in finishes {
+  for at, (_, transaction) in finishes {
+    invariant @node_count == first + at and is_chain(@edges, first, @node_count)
+    invariant every done in 0..at { @edges.has((finishes[done].1, first + done)) }
+    invariant (old @edges).is_prefix_of(@edges)
+
     relay = @new_relay()
     @edges.push((transaction, relay))
     if relay > first { @edges.push((relay - 1, relay)) }
   }
 
   for transaction, each in times {
+    invariant is_chain(@edges, first, @node_count)
+    invariant every at in 0..finishes.size { @edges.has((finishes[at].1, first + at)) }
+    invariant (old @edges).is_prefix_of(@edges)
+    invariant every done in 0..transaction {
+      every at in 0..finishes.size {
+        if times[done].started is some(started) and finishes[at].0 < started {
+          any off in first + at..@node_count { @edges.has((off, done)) }
+        }
+      }
+    }
+
     started = each.started else continue
     earlier = finishes.partition_point(finish => finish.0 < started)
+    prove every at in 0..finishes.size {
+      if finishes[at].0 < started { at < earlier }
+    }
+
+    spec before = @edges
     if earlier > 0 { @edges.push((first + earlier - 1, transaction)) }
+    prove every edge in before { @edges.has(edge) }
+    prove earlier == 0 or @edges.has((first + earlier - 1, transaction))
   }
+}
+
+// Whether each node in a range has an edge to the next.
+spec fn is_chain(edges: [(Int, Int)], start: Int, end: Int) -> Bool {
+  every node in start + 1..end { edges.has((node - 1, node)) }
 }

@@ -164,6 +164,15 @@ fn time_cycles() {
       + one(up_to(count).flat_map(n => [Op<Int>.read(n, []), :append(n, 2)]))
   })
 
+  time_check("the last transaction in time misses the first", "stale_read", count => {
+    List.filled_by(count, n => Transaction<Int> {
+      ops: if n < count - 1 { [:append(n, 1)] } else { [:read(0, [])] },
+      outcome: :committed,
+      // Those in between begin with the first, so only the whole chain of relays joins the ends.
+      span: Span { started: if n < count - 1 { 0 } else { n }, finished: n },
+    })
+  })
+
   time_check("one long list, read before and after", "read_skew", count => {
     committed(count, n => [:append(0, n)]) + one([:read(0, []), :read(0, up_to(count))])
   })
