@@ -17,18 +17,49 @@ pub fn find(precedence: Precedence, links: Links, level: Level) -> List<List<Dep
   var found = List<List<Dependency>>()
   for component in 0..components.count {
     if components.members(component).size == 1 { continue }
-    var shortest = Map<Kind, List<Dependency>>()
-    for ring in rings_in(precedence, components, component) {
-      cycle = shorten(linked(ring, links), links)
-      kind = kind_of_cycle(cycle)
-      if kind.level != level { continue }
-      if shortest.get(kind) is not some(best) or cycle.size < best.size { shortest[kind] = cycle }
-    }
-
-    found.append(shortest.values())
+    rings = rings_in(precedence, components, component)
+    found.append(shortest_of_each_kind(rings, links, level).values())
   }
 
   found
+}
+
+fn shortest_of_each_kind(
+  rings: [List<Size>],
+  links: Links,
+  level: Level,
+) -> Map<Kind, List<Dependency>> {
+  claim every ring in rings {
+    if witness_for(ring, links) returns cycle { is_matched(cycle, result, level) }
+  }
+
+  claim every kind, cycle in result { kind_of_cycle(cycle) == kind and kind.level == level }
+
+  var shortest = Map<Kind, List<Dependency>>()
+  for at, ring in rings {
+    invariant every done in rings[..at] {
+      if witness_for(done, links) returns cycle { is_matched(cycle, shortest, level) }
+    }
+
+    invariant every kind, cycle in shortest { kind_of_cycle(cycle) == kind and kind.level == level }
+
+    cycle = witness_for(ring, links)
+    kind = kind_of_cycle(cycle)
+    if kind.level != level { continue }
+    if shortest.get(kind) is not some(best) or cycle.size < best.size { shortest[kind] = cycle }
+  }
+
+  shortest
+}
+
+// Whether a cycle belongs to another level, or one of its kind was kept that's no longer than it.
+spec fn is_matched(cycle: [Dependency], kept: Map<Kind, List<Dependency>>, level: Level) -> Bool {
+  kind = kind_of_cycle(cycle)
+  kind.level != level or (kept.get(kind) is some(best) and best.size <= cycle.size)
+}
+
+fn witness_for(ring: [Size], links: Links) -> List<Dependency> {
+  shorten(linked(ring, links), links)
 }
 
 // The transactions on a shortest cycle through each of a few nodes, spread evenly over the tangle.
