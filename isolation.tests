@@ -138,6 +138,16 @@ test "a shortcut isn't taken if it would make the anomaly milder" {
   expect found.kind is :read_skew and found.witness.evidence is :cycle([_, _, _])
 }
 
+test "nor if the miss that would make it milder is on only one side of it" {
+  // The cycle is 0, 1, 2, 3, and 0 also missed 2. The cycle's own miss is into 0, or out of 2.
+  history = history_of(
+    each("a+1 d= e+1; a=1 b+1; b=1 d+1 c+1; c=1 e=", "a+1 d= e=1; a=1 b+1; b=1 d+1 c=; c+1 e+1")
+  )
+
+  [found] = check(history, :snapshot_isolation) else panic("not one")
+  expect found.kind is :read_skew and found.witness.evidence is :cycle([_, _, _, _])
+}
+
 test "strict serializability holds the store to real time" {
   expect found_in("x+1 1..2; x= 3..4") == "stale_read"
   expect found_in("x=1 1..2; x+1 3..4") == "time_travel"

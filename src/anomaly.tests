@@ -8,18 +8,19 @@ const overwrite = Dependency.overwrote(op(0), op(1), op(0, 1))
 const real_time = Dependency.finished_before(0, 1)
 
 test kind_of_cycle {
-  [ww, ww]               => :write_cycle
-  [ww, wr]               => :circular_information_flow
-  [overwrite, overwrite] => :lost_update
-  [ww, overwrite]        => :lost_update
-  [wr, rw]               => :read_skew
-  [overwrite, rw]        => :read_skew
-  [wr, rw, wr, rw]       => :long_fork
-  [rw, rw]               => :write_skew
-  [rw, wr, rw]           => :write_skew
-  [real_time, rw]        => :stale_read
-  [real_time, overwrite] => :stale_read
-  [real_time, wr]        => :time_travel
+  [ww, ww]                 => :write_cycle
+  [ww, wr]                 => :circular_information_flow
+  [overwrite, overwrite]   => :lost_update
+  [ww, overwrite]          => :lost_update
+  [wr, rw]                 => :read_skew
+  [overwrite, rw]          => :read_skew
+  [wr, rw, wr, rw]         => :long_fork
+  [wr, rw, ww, rw, wr, rw] => :long_fork
+  [rw, rw]                 => :write_skew
+  [rw, wr, rw]             => :write_skew
+  [real_time, rw]          => :stale_read
+  [real_time, overwrite]   => :stale_read
+  [real_time, wr]          => :time_travel
 }
 
 test "every sample leads from transaction 0 to transaction 1" {

@@ -7,28 +7,18 @@ import ./notation { history_of }
 import ./order { recover }
 import ./search { find_anomalies }
 import ./timeline { times_in }
+import ./wiring { Edge, Wire, random_tangle, ring_of, wired }
 
-type Edge = (Size, Size)
-
-// Each edge has a key of its own, so the history's dependencies are exactly these. At read
-// committed the target sees the source's append, and at serializable the source misses the
-// target's.
+// A history whose cycles are all forbidden at this level, and at no weaker one.
 fn history_with(count: Size, edges: [Edge], level: Level) -> History<Text> {
-  var transactions = List.filled(count, Text(""))
-  for key, (source, target) in edges {
-    transactions[source].add(if level is :read_committed { " k{key}+1" } else { " k{key}=" })
-    transactions[target].add(if level is :read_committed { " k{key}=1" } else { " k{key}+1" })
-  }
-
-  history_of(transactions.join(";"))
+  wire = if level is :read_committed { Wire.saw } else { Wire.missed }
+  wired(count, edges.map(((source, target)) => (source, target, wire)))
 }
 
 fn witness_sizes(count: Size, edges: [Edge], level: Level) -> List<Int> {
   find_anomalies(history_with(count, edges, level), level)
     .map(found => if found.witness.evidence is :cycle(steps) { steps.size } else { 0 })
 }
-
-fn ring_of(count: Size) -> List<Edge> { List<Edge>.filled_by(count, n => (n, (n + 1) % count)) }
 
 // Extends every walk by a step, until one of them is back where it began.
 fn shortest_cycle(edges: [Edge]) -> Int {
@@ -47,13 +37,7 @@ fn shortest_cycle(edges: [Edge]) -> Int {
 test "a tangle of up to 32 transactions gives its shortest cycle" (seed: u64) {
   var rng = random.new(seed)
   count = rng.between(2, 32)
-  var edges = ring_of(count)
-  for _ in 0..rng.below(8) {
-    source = rng.below(count)
-    edges.push((source, (source + rng.between(1, count - 1)) % count))
-  }
-
-  rng.shuffle(edit edges)
+  edges = random_tangle(edit rng, count)
   for level in [Level.read_committed, :serializable] {
     expect witness_sizes(count, edges, level) == [shortest_cycle(edges)]
   }
@@ -72,13 +56,17 @@ test "the searches of a larger tangle leave no thirty-second of it out" {
 
 test "however large a tangle is, it gets at most 32 searches" {
   count = each(2, 31, 32, 33, 63, 64, 65, 1000)
-  history = history_with(count, ring_of(count), :read_committed)
+
+  // At serializable there's a relay on each edge, which mustn't use up a search.
+  level = each(Level.read_committed, Level.serializable)
+  history = history_with(count, ring_of(count), level)
   keys = by_key.group(history)
   commits = Commits.new(history, keys)
   var found = List<Evidence>()
   orders = keys.map(ops => recover(ops, commits, edit found))
-  precedence = Precedence.new(times_in(history, commits), orders, :read_committed)
-  searches = rings_in(precedence, precedence.graph.strongly_connected_components(), 0).size
+  precedence = Precedence.new(times_in(history, commits), orders, level)
+  components = precedence.graph.strongly_connected_components()
+  searches = rings_in(precedence, components, components.labels[0]).size
   expect if count <= 32 { searches == count } else { 16 < searches <= 32 }
 }
 

@@ -6,12 +6,13 @@ import ./history { OpId }
 import ./model { random_history }
 import ./reference { Bond, reference_for }
 import ./verify { verify }
+import ./wiring { tangled_history }
 
 // The short ones are crowded, so they have the odd cases.
 fn samples(seed: u64) -> List<History<Text>> {
   var rng = random.new(seed)
   short = List.filled_by(10, round => random_history(edit rng, round % 2 == 0))
-  short + [long_history(edit rng, 120)]
+  short + List.filled_by(5, _ => tangled_history(edit rng)) + [long_history(edit rng, 120)]
 }
 
 fn in_order(reads: [OpId]) -> List<OpId> { reads.sorted_by(read => (read.transaction, read.step)) }
