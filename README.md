@@ -86,4 +86,4 @@ The proofs are checked for keys of Int, Text and a record.
 - That anomalies are found, and that `check` doesn't panic. On small random histories that end by reading every list, it accuses exactly those that a search of all commit orders can't explain.
 - That the proofs' levels allow every execution that this search finds.
 - An anomaly's name within its level, the shortening and wording of witnesses, and the generator's choice of keys and operations.
-- That the time is roughly linear. For each of 19 shapes, test/large.stet fails if recording and checking a history of 100,000 transactions takes over ten times as long as 100 histories of 1,000.
+- That the time is roughly linear. For each of 20 shapes, test/large.stet fails if recording and checking a history of 100,000 transactions takes over ten times as long as 100 histories of 1,000.

@@ -21,6 +21,22 @@ test "a read that's impossible by itself is named" {
   expect found_in("x+1 x+3; x+2; x=1,2,3") == "write_cycle"
 }
 
+test "a flaw is found at the end of a long list" {
+  writers = List.filled_by(500, n => "x+{n + 10}").join(";")
+  start = List.filled_by(500, n => "{n + 10}").join(",")
+  (others, end, kind) = each(
+    ("", "1", "garbage_read"),
+    ("", "10", "duplicate_value"),
+    ("x+1 aborted", "1", "aborted_read"),
+    ("x+1 x+2", "1", "intermediate_read"),
+    ("x+1 x+2", "2,1", "reordered_appends"),
+    ("x+1 x+3; x+2", "1,2,3", "write_cycle"),
+    ("x+1; x+2; x={start},2", "1", "incompatible_order"),
+  )
+
+  expect found_in("{writers}; {others}; x={start},{end}") == kind
+}
+
 test "a read with several flaws is named for its first bad value, then for a gap, then for disorder" {
   expect found_in("x+1 aborted; x=1,7") == "aborted_read"
   expect found_in("x+1 aborted; x=7,1") == "garbage_read"

@@ -62,3 +62,8 @@ test "a long list is cut down to its ends and the values that matter" {
   expect details("x+1 x+2 x+3 x+4 x+5 x+6 x+7 x+8 x+9; x=1,2,3,5,4,6,7,8,9")
     == "T1 read x as [1, ..., 5, 4, ..., 9], which has T0's 5 before T0's 4, and not after."
 }
+
+test "a list of eight is quoted in full" {
+  expect details("x=1,2,3,4,5,6,7,8")
+    == "T0 read x as [1, 2, 3, 4, 5, 6, 7, 8], which has 1, though nobody appended it."
+}

@@ -1,11 +1,11 @@
 // Compares all that the search reports with src/reference.tests, on short histories and long ones.
 import random
+import ../isolation { check }
 import ./anomaly { Dependency, Kind }
 import ./faulty_store { long_history }
 import ./history { OpId }
 import ./model { random_history }
 import ./reference { Bond, reference_for }
-import ./verify { verify }
 import ./wiring { tangled_history }
 
 // The short ones are crowded, so they have the odd cases.
@@ -125,8 +125,18 @@ test "a level's report is the start of the strongest level's, and both are in or
   }
 }
 
-test "every witness holds" (seed: u64) {
+// `check` would panic if a witness didn't hold.
+test "every witness holds, and check returns them all" (seed: u64) {
   for history in samples(seed) {
-    expect find_anomalies(history, :strict_serializable).all(found => verify(history, found))
+    expect check(history, :strict_serializable) == find_anomalies(history, :strict_serializable)
+  }
+}
+
+test "a witness has no sighting that its evidence doesn't need" (seed: u64) {
+  for history in samples(seed) {
+    for found in find_anomalies(history, :strict_serializable) {
+      needed = found.witness.evidence.transactions()
+      expect found.witness.sightings.all((transaction, _) => needed.has(transaction))
+    }
   }
 }

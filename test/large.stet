@@ -1,7 +1,7 @@
 // Checks large histories, of the usual shape and of the shapes that could take quadratic time. It
 // fails if one takes much longer than many small ones of that shape, with the same total size. Its
 // argument, if any, is the number of transactions in each large one.
-import isolation { Anomaly, History, Level, Op, Outcome, Span, Transaction, check }
+import isolation { Anomaly, History, Kind, Level, Op, Outcome, Span, Transaction, check }
 import ../demo/game { Game }
 import ../demo/players { play }
 
@@ -15,16 +15,22 @@ const max_slowdown = 10.0
 // A busy machine can spoil one measurement, but quadratic code is slow every time.
 const max_tries = 3
 
-data Unexpected { name: Text, kinds: Text }
+data Unexpected { name: Text, kinds: Text, count: Size }
 data NotLinear { name: Text, slowdown: F64 }
 
-// Fails unless the kinds that are found include the one that's expected, or are none if none is.
-fn expect_kind(name: Str, anomalies: [Anomaly], expected: Str) {
-  kinds = Set.of(anomalies.map(found => Text(found.kind.name))).keys()
-  if not (if expected.is_empty() { kinds.is_empty() } else { kinds.has(expected) }) {
-    fail Unexpected { name, kinds: kinds.join(" ") }
+// No anomalies, or just one, or a number of them that include a kind.
+type Expected = clean | only(Kind) | exactly(Size, Kind) | including(Kind)
+
+fn is_met(expected: Expected, anomalies: [Anomaly]) -> Bool {
+  match expected {
+    :clean => anomalies.is_empty()
+    :only(kind) => anomalies is [found] and found.kind == kind
+    :exactly(count, kind) => anomalies.size == count and anomalies.any(found => found.kind == kind)
+    :including(kind) => anomalies.any(found => found.kind == kind)
   }
 }
+
+fn large_size() -> Size { Env.args().first()?.to_int() else 100_000 }
 
 // Records the transactions in a new history and checks it, since both have to be linear.
 fn record_and_check<K: Key + Copy + Owned>(transactions: [Transaction<K>]) -> List<Anomaly> {
@@ -36,11 +42,10 @@ fn record_and_check<K: Key + Copy + Owned>(transactions: [Transaction<K>]) -> Li
 // `shape` makes about as many transactions as it's asked for, or as many steps of one.
 fn time_check<K: Key + Copy + Owned, E>(
   name: Str,
-  expected: Str,
+  expected: Expected,
   shape: fn(Size) -> List<Transaction<K>> fails E,
 ) {
-  count = Env.args().first()?.to_int() else 100_000
-  (small, large) = (shape(count / parts), shape(count))
+  (small, large) = (shape(large_size() / parts), shape(large_size()))
   var slowdown = F64.infinity()
   for _ in 0..max_tries {
     start = Clock.monotonic()
@@ -49,7 +54,11 @@ fn time_check<K: Key + Copy + Owned, E>(
     anomalies = record_and_check(large)
     elapsed = Clock.monotonic() - middle
 
-    expect_kind(name, anomalies, expected)
+    if not is_met(expected, anomalies) {
+      kinds = Set.of(anomalies.map(found => Text(found.kind.name))).keys()
+      fail Unexpected { name, kinds: kinds.join(" "), count: anomalies.size }
+    }
+
     slowdown = elapsed.float_seconds() / (middle - start).float_seconds()
     Console.print("{name}: {elapsed}, slowdown {slowdown.to_fixed(1)}, {summary(anomalies)}")
     if slowdown <= max_slowdown { return }
@@ -88,10 +97,10 @@ fn ring(count: Size) -> List<Transaction<Int>> {
 
 fn time_the_demo() {
   for (level, expected) in [
-    (Level.read_committed, "lost_update"),
-    (:snapshot_isolation, "write_skew"),
-    (:serializable, "stale_read"),
-    (:strict_serializable, ""),
+    (Level.read_committed, Expected.including(:lost_update)),
+    (:snapshot_isolation, :including(:write_skew)),
+    (:serializable, :including(:stale_read)),
+    (:strict_serializable, :clean),
   ] {
     time_check("the demo's store at {level}", expected, count => {
       play(Game.new(level), count, seed: 1).transactions
@@ -101,45 +110,52 @@ fn time_the_demo() {
 
 // These have no cycles, whose searches take long enough to hide a slow step of the inference.
 fn time_inference() {
-  time_check("every reader misses every writer", "", count => {
+  time_check("every reader misses every writer", :clean, count => {
     committed(count, n => if n % 2 == 0 { [:read(0, [])] } else { [:append(0, n)] })
   })
 
-  time_check("every read disagrees with one long list", "incompatible_order", count => {
+  disagreements = Expected.exactly(large_size() - 1, :incompatible_order)
+  time_check("every read disagrees with one long list", disagreements, count => {
     committed(count, n => [:append(0, n), :read(0, [max(n - 1, 0), n])])
       + one([:read(0, up_to(count))])
   })
 
-  time_check("many short reads agree with one long list", "", count => {
+  time_check("two long lists differ at the end", :only(:incompatible_order), count => {
+    committed(count + 1, n => [:append(0, n)])
+      + one([:read(0, up_to(count))])
+      + one([:read(0, up_to(count - 1) + [count])])
+  })
+
+  time_check("many short reads agree with one long list", :clean, count => {
     committed(count, n => [:append(0, n)])
       + committed(count, n => [:read(0, up_to(n % 3))])
       + one([:read(0, up_to(count))])
   })
 
-  time_check("one long list shows that every writer committed", "", count => {
+  time_check("one long list shows that every writer committed", :clean, count => {
     ending(:timed_out, count, n => [:append(0, n)]) + one([:read(0, up_to(count))])
   })
 
-  time_check("many reads leave every writer in doubt", "", count => {
+  time_check("many reads leave every writer in doubt", :clean, count => {
     one([:append(0, -1)])
       + ending(:timed_out, count, n => [:append(0, n)])
       + committed(count, _ => [:read(0, [-1])])
   })
 
-  time_check("one transaction makes a whole long list", "", count => {
+  time_check("one transaction makes a whole long list", :clean, count => {
     read = Op<Int>.read(0, up_to(count))
     one(List.filled_by(count, n => Op<Int>.append(0, n)) + [read]) + one([read])
   })
 
-  time_check("one transaction keeps missing its own appends", "missed_own_append", count => {
+  time_check("own appends keep being missed", :exactly(large_size(), :missed_own_append), count => {
     one(up_to(count).flat_map(n => [Op<Int>.append(0, n), :read(0, [])]))
   })
 
-  time_check("one transaction reads every key", "", count => {
+  time_check("one transaction reads every key", :clean, count => {
     committed(count, n => [:append(n, 1)]) + one(List.filled_by(count, n => Op<Int>.read(n, [1])))
   })
 
-  time_check("transactions follow each other in time, and are recorded backward", "", count => {
+  time_check("transactions follow each other in time, and are recorded backward", :clean, count => {
     List.filled_by(count, n => Transaction<Int> {
       ops: [:append(0, n)],
       outcome: :committed,
@@ -149,22 +165,24 @@ fn time_inference() {
 }
 
 fn time_cycles() {
-  time_check("one cycle through everything", "write_skew", ring)
+  time_check("one cycle through everything", :only(:write_skew), ring)
 
-  time_check("every update is lost", "lost_update", count => {
+  time_check("every update is lost", :only(:lost_update), count => {
     committed(count, n => [:read(0, []), :append(0, n)])
   })
 
-  time_check("each pair is a tangle of its own", "lost_update", count => {
-    committed(count, n => [:read(n / 2, []), :append(n / 2, n)])
-  })
+  time_check(
+    "each pair is a tangle of its own",
+    :exactly(large_size() / 2, :lost_update),
+    count => { committed(count, n => [:read(n / 2, []), :append(n / 2, n)]) },
+  )
 
-  time_check("one transaction conflicts with all the rest", "lost_update", count => {
+  time_check("one transaction conflicts with all the rest", :only(:lost_update), count => {
     committed(count, n => [:read(n, []), :append(n, 1)])
       + one(up_to(count).flat_map(n => [Op<Int>.read(n, []), :append(n, 2)]))
   })
 
-  time_check("the last transaction in time misses the first", "stale_read", count => {
+  time_check("the last transaction in time misses the first", :only(:stale_read), count => {
     List.filled_by(count, n => Transaction<Int> {
       ops: if n < count - 1 { [:append(n, 1)] } else { [:read(0, [])] },
       outcome: :committed,
@@ -173,7 +191,7 @@ fn time_cycles() {
     })
   })
 
-  time_check("one long list, read before and after", "read_skew", count => {
+  time_check("one long list, read before and after", :only(:read_skew), count => {
     committed(count, n => [:append(0, n)]) + one([:read(0, []), :read(0, up_to(count))])
   })
 }
