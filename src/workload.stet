@@ -131,6 +131,8 @@ pub fn Plan.observed<K: Copy + Owned>(
   for done, request in @requests {
     invariant answered == min(reads_in(@requests[..done]), lists.size)
     invariant ops.size == done - reads_in(@requests[..done]) + answered
+
+    // A push never moves a request that's already in its place.
     invariant every at in 0..done { is_recorded(@requests, at, lists, ops) }
 
     match request {
