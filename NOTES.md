@@ -30,10 +30,11 @@
   or else for its order. So is each read that disagrees with its key's longest, which is the first of
   those that have the most of other transactions' values. Neither is used to infer dependencies.
 - Transactions that are all on cycles through each other, in a level's graph, form a tangle. It gives
-  a witness, and at most one of each kind. That's the shortest that up to 32 searches find, after any
-  transaction whose neighbors depend on each other directly has been dropped, unless it would then
-  take a stronger level to forbid the cycle. So the number of anomalies isn't a count of the store's
-  mistakes, and a tangle may hold a kind that isn't named.
+  a witness at that level or a weaker one, and at most one of each of that level's kinds. That's the
+  shortest that up to 32 searches find, after any transaction whose neighbors depend on each other
+  directly has been dropped, unless it would then take a stronger level to forbid the cycle. So the
+  number of anomalies isn't a count of the store's mistakes, and a tangle may hold a kind that isn't
+  named.
 - Each step of a cycle is the strongest dependency between its two transactions, so that the cycle
   gets its gravest name.
 - Anomalies are listed from the weakest level up, and then by their first transaction.

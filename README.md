@@ -78,12 +78,20 @@ Inferring dependencies takes time roughly linear in the history's size. A millio
 - So `check` never accuses a store falsely, and never accuses a serial history. (At the strict level, the serial order has to respect the spans.) This is checked on every call: `check` verifies each witness, and would panic rather than return a bad one.
 - A history never has two appends of one value to a key. `add` refuses a transaction only if it reuses a value, and then changes nothing. Otherwise it stores the transaction as it's given.
 - A workload never gives the same value twice, and each plan has from one to `max_steps` requests. The compiler checks that it reads no clock or random source of its own.
-- `Plan.observed` records the outcome and the span as they're given, every append, and each answered read with its own list, all in the plan's order and with nothing added. It fails only if there are more lists than reads, or fewer for a transaction that committed.
+- `Plan.observed` records the outcome and the span as they're given, every append, and each answered read with its own list, all in the plan's order and with nothing added. It fails exactly when there are more lists than reads, or fewer for a transaction that committed.
 
-The proofs are checked for keys of Int, Text and a record.
+Two steps of the search are proved by themselves. What feeds them, and what uses their answers, is only tested.
+- The edges for real time lead from each transaction to every one that began after it finished, however many finish in between. Which spans count is only tested.
+- For each kind at a tangle's level, the cycle that's kept is no longer than any of that kind that its searches found, once they're shortened. The searches and the shortening are only tested.
+
+The proofs are checked for keys of Text and a record, and all but `Plan.observed`'s for Int too.
 
 ## What's only tested
-- That anomalies are found, and that `check` doesn't panic. On small random histories that end by reading every list, it accuses exactly those that a search of all commit orders can't explain.
-- That the proofs' levels allow every execution that this search finds.
-- An anomaly's name within its level, the shortening and wording of witnesses, and the generator's choice of keys and operations.
-- That the time is roughly linear. For each of 20 shapes, test/large.stet fails if recording and checking a history of 100,000 transactions takes over ten times as long as 100 histories of 1,000.
+- That anomalies are found, and that `check` doesn't panic. The proofs would hold if it found nothing.
+  - On random histories of up to six transactions that end by reading every list, it accuses exactly those that a search of all commit orders can't explain (src/model.tests).
+  - On random histories of up to 120, it agrees with a plain reference that works out the dependency between every pair (src/reference.tests). It reports the same bad reads, each level's graph has the same paths, and every group of cycles gives a witness.
+  - At 100,000 transactions, it finds the number and kind of anomalies that were planted (test/large.stet).
+- That the proofs' levels allow every execution that the search of commit orders finds.
+- That each step of a cycle is the strongest dependency there is, and that no transaction could be dropped from it without making the anomaly milder. Where up to 32 transactions have dependencies of one kind, each on a key of its own, the witness is their shortest cycle. In general a shorter one may exist.
+- That the time is roughly linear. For each of 20 shapes, test/large.stet fails if recording and checking a history of 100,000 transactions or steps takes over ten times as long as 100 histories of 1,000. That catches a quadratic step on those shapes, and not a constant slowdown.
+- An anomaly's name within its level, the wording of witnesses, and the generator's choice of keys and operations.
