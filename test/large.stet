@@ -196,8 +196,26 @@ fn time_cycles() {
   })
 }
 
+// What a key's list begins with, so that the values that witnesses cite are far along it.
+fn padding(count: Size) -> List<Int> { List.filled_by(4 * count, n => -1 - n) }
+
+fn padder(count: Size) -> List<Transaction<Int>> {
+  one(padding(count).map(value => Op<Int>.append(0, value)))
+}
+
+// In these, one long list is cited over and over.
+fn time_witnesses() {
+  write_cycles = Expected.exactly(large_size() / 2, :write_cycle)
+  time_check("two last reads disagree about each pair of writers", write_cycles, count => {
+    padder(count)
+      + committed(count, n => [:append(0, n), :append(1, n)])
+      + one([:read(0, padding(count) + up_to(count)), :read(1, up_to(count).map(n => n ^ 1))])
+  })
+}
+
 fn main() {
   time_the_demo()
   time_inference()
   time_cycles()
+  time_witnesses()
 }
