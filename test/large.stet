@@ -1,7 +1,10 @@
-// Checks large histories, of the usual shape and of the shapes that could take quadratic time. It
-// fails if one takes much longer than many small ones of that shape, with the same total size. Its
-// argument, if any, is the number of transactions in each large one.
-import isolation { Anomaly, History, Kind, Level, Op, Outcome, Span, Transaction, check }
+// Checks large histories and describes their anomalies, for the usual shape and for the shapes that
+// could take quadratic time. It fails if one takes much longer than many small ones of that shape,
+// with the same total size. Its argument, if any, is the number of transactions in each large one.
+import isolation {
+  Anomaly, History, Kind, Level, Op, Options, Outcome, Span, Transaction, Workload, check, describe,
+}
+import random
 import ../demo/game { Game }
 import ../demo/players { play }
 
@@ -32,15 +35,22 @@ fn is_met(expected: Expected, anomalies: [Anomaly]) -> Bool {
 
 fn large_size() -> Size { Env.args().first()?.to_int() else 100_000 }
 
-// Records the transactions in a new history and checks it, since both have to be linear.
-fn record_and_check<K: Key + Copy + Owned>(transactions: [Transaction<K>]) -> List<Anomaly> {
+// Both times are from the start, and so include recording the history.
+data Run { anomalies: List<Anomaly>, until_checked: Duration, until_described: Duration }
+
+// Does all that a user would with a history. Describing an anomaly verifies it too.
+fn run<K: Key + Copy + Owned + Shown>(transactions: [Transaction<K>]) -> Run {
+  start = Clock.monotonic()
   var history = History<K>.new()
   for transaction in transactions { history.add(transaction) }
-  check(history, :strict_serializable)
+  anomalies = check(history, :strict_serializable)
+  until_checked = Clock.monotonic() - start
+  for found in anomalies { _ = describe(history, found) }
+  Run { anomalies, until_checked, until_described: Clock.monotonic() - start }
 }
 
 // `shape` makes about as many transactions as it's asked for, or as many steps of one.
-fn time_check<K: Key + Copy + Owned, E>(
+fn time_check<K: Key + Copy + Owned + Shown, E>(
   name: Str,
   expected: Expected,
   shape: fn(Size) -> List<Transaction<K>> fails E,
@@ -48,19 +58,21 @@ fn time_check<K: Key + Copy + Owned, E>(
   (small, large) = (shape(large_size() / parts), shape(large_size()))
   var slowdown = F64.infinity()
   for _ in 0..max_tries {
-    start = Clock.monotonic()
-    for _ in 0..parts { _ = record_and_check(small) }
-    middle = Clock.monotonic()
-    anomalies = record_and_check(large)
-    elapsed = Clock.monotonic() - middle
-
+    in_parts = List.filled_by(parts, _ => run(small))
+    Run { anomalies, until_checked, until_described } = run(large)
     if not is_met(expected, anomalies) {
       kinds = Set.of(anomalies.map(found => Text(found.kind.name))).keys()
       fail Unexpected { name, kinds: kinds.join(" "), count: anomalies.size }
     }
 
-    slowdown = elapsed.float_seconds() / (middle - start).float_seconds()
-    Console.print("{name}: {elapsed}, slowdown {slowdown.to_fixed(1)}, {summary(anomalies)}")
+    slowdown = max(
+      until_checked.float_seconds() / in_parts.sum(part => part.until_checked.float_seconds()),
+      until_described.float_seconds() / in_parts.sum(part => part.until_described.float_seconds()),
+    )
+
+    Console.print(
+      "{name}: {until_described}, slowdown {slowdown.to_fixed(1)}, {summary(anomalies)}"
+    )
     if slowdown <= max_slowdown { return }
   }
 
@@ -203,6 +215,32 @@ fn padder(count: Size) -> List<Transaction<Int>> {
   one(padding(count).map(value => Op<Int>.append(0, value)))
 }
 
+fn key_of(number: Int) -> Int { number }
+
+// Runs a workload that only appends, to keys that never change, and then reads each key. The store
+// runs four transactions at a time, and each key commits them in an order of its own.
+fn sharded(count: Size, live_keys: Int, timeout_rate: F64) -> List<Transaction<Int>> {
+  options = Options { live_keys, read_percent: 0, appends_per_key: none }
+  var workload = Workload<Int>.new(key_of, options), rng = random.new(1)
+  var lists = List.filled(live_keys, List<Int>()), all = List<Transaction<Int>>()
+  for _ in 0..count / 4 {
+    var plans = List.filled_by(4, _ => workload.next(() => rng.next()))
+    for key, edit list in lists {
+      rng.shuffle(edit plans)
+      for request in plans.flat_map(plan => plan.requests) {
+        if request is :append(its_key, value) and its_key == key { list.push(value) }
+      }
+    }
+
+    for plan in plans {
+      all.push(plan.observed([], if rng.chance(timeout_rate) { :timed_out } else { :committed }))
+    }
+  }
+
+  for key, plan in workload.final_reads() { all.push(plan.observed([lists[key]], :committed)) }
+  all
+}
+
 // In these, one long list is cited over and over.
 fn time_witnesses() {
   write_cycles = Expected.exactly(large_size() / 2, :write_cycle)
@@ -211,6 +249,18 @@ fn time_witnesses() {
       + committed(count, n => [:append(0, n), :append(1, n)])
       + one([:read(0, padding(count) + up_to(count)), :read(1, up_to(count).map(n => n ^ 1))])
   })
+
+  garbage = Expected.exactly(large_size(), :garbage_read)
+  time_check("one long list shows that every bad reader committed", garbage, count => {
+    padder(count)
+      + ending(:timed_out, count, n => [:append(0, n), :read(1, [7])])
+      + one([:read(0, padding(count) + up_to(count))])
+  })
+
+  for (keys, timeout_rate) in [(2, 0.0), (2, 0.5), (8, 0.1)] {
+    name = "a store with {keys} shards, and {timeout_rate} of its replies lost"
+    time_check(name, :including(:write_cycle), count => sharded(count, keys, timeout_rate))
+  }
 }
 
 fn main() {
