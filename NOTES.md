@@ -19,7 +19,8 @@
 4. A transaction that timed out may have committed or not, and neither is held against the store.
 5. No value is appended to a key twice, so every value that's read names one writer.
 6. The same random numbers give the same transactions.
-7. Inferring dependencies takes time roughly linear in the history's size.
+7. Inferring dependencies takes time roughly linear in the history's size. So do verifying and
+   describing all that `check` returns, however many witnesses cite one list.
 
 ## Other rules that a user would notice
 - A timed-out transaction is held to its reads, and can be part of a cycle, only once a transaction

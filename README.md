@@ -71,7 +71,9 @@ At every level, transactions commit in some order, and a list is their appends i
 
 src/execution.stet defines the levels exactly, and src/anomaly.stet the witnesses.
 
-Inferring dependencies takes time roughly linear in the history's size. A million of the demo's transactions took 1.3 s to check when clean, and 4.7 s with 150,000 anomalies. The slowest shape that was tried, a cycle through all of a million transactions, took under 30 s. Each witness is then verified, which can take a pass over each list that it cites.
+Inferring dependencies takes time roughly linear in the history's size. A million of the demo's transactions took 1.3 s to check when clean, and 4.7 s with 150,000 anomalies. The slowest shape that was tried, a cycle through all of a million transactions, took under 30 s.
+
+Verifying or describing a witness is quick however long the lists that it cites, since a history indexes each list of over 4,096 values. That doubles the memory that those lists take.
 
 ## What's proved
 - If `verify` accepts a witness, however it was made, no execution at its level or a stronger one explains the history. Such an execution may commit a timed-out transaction or not. `verify` never panics.
@@ -93,5 +95,5 @@ The proofs are checked for keys of Text and a record, and all but `Plan.observed
   - At 100,000 transactions, it finds the number and kind of anomalies that were planted (test/large.stet).
 - That the proofs' levels allow every execution that the search of commit orders finds.
 - That each step of a cycle is the strongest dependency there is, and that no transaction could be dropped from it without making the anomaly milder. Where up to 32 transactions have dependencies of one kind, each on a key of its own, the witness is their shortest cycle. In general a shorter one may exist.
-- That the time is roughly linear. For each of 20 shapes, test/large.stet fails if recording and checking a history of 100,000 transactions or steps takes over ten times as long as 100 histories of 1,000. That catches a quadratic step on those shapes, and not a constant slowdown.
+- That the time is roughly linear. For each of 25 shapes, test/large.stet fails if a history of 100,000 transactions or steps takes over ten times as long as 100 histories of 1,000. It times recording and checking, both with and without describing every anomaly. That catches a quadratic step on those shapes, and not a constant slowdown.
 - An anomaly's name within its level, the wording of witnesses, and the generator's choice of keys and operations.

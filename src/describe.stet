@@ -94,17 +94,34 @@ fn order_text<K: Key + Copy + Owned + Shown>(
 
 fn read_text<K: Key + Copy + Owned + Shown>(history: History<K>, read: OpId, cited: [Int]) -> Text {
   some(:read(key, list)) = history.op(read) else panic("a verified witness cites a read here")
-  "T{read.transaction} read {key} as {excerpt(list, cited)}"
+  shown = if list.size <= max_full_list {
+    List<Size>.filled_by(list.size, at => at)
+  } else {
+    cited.flat_map(value => positions_of(history, read, value)) + [0, list.size - 1]
+  }
+
+  "T{read.transaction} read {key} as {excerpt(list, shown)}"
 }
 
-fn excerpt(list: [Int], cited: [Int]) -> Text {
-  var parts = List<Text>()
-  for at, value in list {
-    if list.size <= max_full_list or at == 0 or at == list.size - 1 or cited.has(value) {
-      parts.push("{value}")
-    } else if parts.last() != "..." {
-      parts.push("...")
-    }
+fn positions_of<K: Key + Copy + Owned>(history: History<K>, read: OpId, value: Int) -> List<Size> {
+  var positions = List<Size>(), start: Size = 0
+  while history.find_in(read, value, start) is some(at) {
+    decreases if history.op(read) is some(:read(_, list)) { list.size - start } else { 0 }
+
+    positions.push(at)
+    start = at + 1
+  }
+
+  positions
+}
+
+// The values at some positions, which may be in any order and may repeat, with dots for each gap.
+fn excerpt(list: [Int], shown: [Size]) -> Text {
+  var parts = List<Text>(), next = 0
+  for at in shown.sorted() {
+    if at > next { parts.push("...") }
+    if at >= next { parts.push("{list[at]}") }
+    next = at + 1
   }
 
   "[{parts.join(", ")}]"

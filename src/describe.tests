@@ -67,3 +67,11 @@ test "a list of eight is quoted in full" {
   expect details("x=1,2,3,4,5,6,7,8")
     == "T0 read x as [1, 2, 3, 4, 5, 6, 7, 8], which has 1, though nobody appended it."
 }
+
+test "a list is quoted in the same way, whether or not it's long enough to be indexed" {
+  size = each(9, 4096, 4097)
+  appends = List.filled_by(size - 1, n => "x+{n}").join(" ")
+  rest = List.filled_by(size - 3, n => "{n + 2}").join(",")
+  expect details("{appends}; x=0,1,{rest},1")
+    == "T1 read x as [0, 1, ..., 1], which has 1 more than once."
+}

@@ -1,5 +1,11 @@
 // What a store's clients saw: their transactions, and how each one ended.
 
+import ./list_index { ListIndex, is_first }
+
+// Any number of witnesses may cite one list, so a list that's longer than this is indexed. That
+// doubles its memory, and a shorter one can be scanned in about a microsecond.
+const max_scanned = 4096
+
 // One operation, with the list that came back if it was a read.
 pub type Op<K> = append(K, Int) | read(K, List<Int>)
 
@@ -26,6 +32,7 @@ pub fn OpId.is_earlier_step(self, other: OpId) -> Bool {
 pub type History<K: Key + Copy + Owned> {
   pub readonly transactions: List<Transaction<K>> = [],
   appends: Map<(K, Int), OpId> = Map(),
+  long_reads: Map<OpId, ListIndex> = Map(),
 }
   // Every append is in the index, so no two have the same key and value.
   claim every number, transaction in @transactions {
@@ -41,6 +48,16 @@ pub type History<K: Key + Copy + Owned> {
     id.transaction < @transactions.size
       and appends_at(@transactions[id.transaction].ops, id.step, pair.0, pair.1)
   }
+
+  // A long read's index is of that read's own list, so it gives the answers that a scan would.
+  claim every id, index in @long_reads {
+    id.transaction < @transactions.size
+      and is_index_of(index, @transactions[id.transaction].ops, id.step)
+  }
+
+spec fn is_index_of<K>(index: ListIndex, ops: [Op<K>], step: Size) -> Bool {
+  ops.get(step) is some(:read(_, list)) and index.fits(list)
+}
 
 spec fn appends_at<K: Key>(ops: [Op<K>], step: Size, key: K, value: Int) -> Bool {
   ops.get(step) is some(:append(its_key, its_value)) and its_key == key and its_value == value
@@ -109,6 +126,12 @@ pub fn History.add(edit self, take transaction: Transaction<K>) -> ignorable Siz
     @appends[pair] = id
   }
 
+  for step, op in transaction.ops {
+    if op is :read(_, list) and list.size > max_scanned {
+      @long_reads[OpId { transaction: number, step }] = ListIndex.new(list)
+    }
+  }
+
   @transactions.push(transaction)
   number
 }
@@ -134,6 +157,21 @@ pub fn History.op(self, id: OpId) -> read Op<K>? {
   }
 
   (try @transactions.get(id.transaction)).ops.get(id.step)
+}
+
+// Returns the first position of a value in a read's list that's at `start` or after it, without a
+// pass over a long list. It's none if there's no such position, or no such read.
+internal fn History.find_in(self, read: OpId, value: Int, start: Size = 0) -> Size? {
+  claim if @op(read) is some(:read(_, list)) {
+    is_first(list, value, start, result)
+  } else {
+    result is none
+  }
+
+  :read(_, list) = try @op(read) else return none
+  if @long_reads.get(read) is some(index) { return index.find(list, value, start) }
+  if start > list.size { return none }
+  start + try list[start..].find(value)
 }
 
 // Returns the operation that appended a value to a key, if there is one.

@@ -20,3 +20,17 @@ test "a reused value is refused, and leaves no trace" {
   expect history.add(appending([("y", 7), ("y", 7)])) fails ReusedValue { value: 7, step: 1 }
   expect history.transactions.size == 1 and history.append_of("y", 7) is none
 }
+
+test "a value is found in a read's list, whether it's scanned or indexed" {
+  size = each(3, max_scanned, max_scanned + 1)
+  list = List.filled_by(size - 1, n => -n) + [-1]
+  var history = History<Text>.new()
+  history.add(appending([("x", 1)]))
+  history.add(Transaction { ops: [:read("y", [7]), :read("x", list)], outcome: :committed })
+  read = OpId { transaction: 1, step: 1 }
+  expect history.long_reads.has(read) == (size > max_scanned)
+  expect history.find_in(read, -1) == 1 and history.find_in(read, -1, 2) == size - 1
+  expect history.find_in(read, 7) is none and history.find_in(read, 0, 1) is none
+  expect history.find_in(read, -1, each(size, size + 1)) is none
+  expect history.find_in(OpId { transaction: each(0, 2), step: 0 }, 1) is none
+}

@@ -37,7 +37,7 @@ proof fn about_sees<K: Key + Copy + Owned>(
   require execution.explains(history), execution.commits(read.transaction)
   claim if sees(history, read, append) { is_visible(execution, read, append) }
   claim if misses(history, read, append) { not is_visible(execution, read, append) }
-  claim if pair(history, read, append) is not none {
+  claim if value_for(history, read, append) is not none {
     execution.view(read) <= execution.position(read.transaction)
   }
 

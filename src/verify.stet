@@ -52,10 +52,11 @@ fn shows_commit<K: Key + Copy + Owned>(
 }
 
 fn has_flaw<K: Key + Copy + Owned>(history: History<K>, read: OpId, flaw: Flaw) -> Bool {
-  some(:read(key, list)) = history.op(read) else return false
+  some(:read(key, _)) = history.op(read) else return false
   match flaw {
-    :garbage(value) => list.has(value) and history.append_of(key, value) is none
-    :duplicate(value) => list.find(value) is some(at) and list[at + 1..].has(value)
+    :garbage(value) => has(history, read, value) and history.append_of(key, value) is none
+    :duplicate(value) =>
+      history.find_in(read, value) is some(at) and history.find_in(read, value, at + 1) is not none
     :aborted(append) =>
       sees(history, read, append) and history.outcome(append.transaction) == :aborted
     :partial(seen, missed) => sees(history, read, seen)
@@ -112,7 +113,7 @@ fn is_shown<K: Key + Copy + Owned>(history: History<K>, dependency: Dependency) 
     :missed(read, append) => misses(history, read, append)
     :overwrote(read, append, own) => misses(history, read, append)
       and own.transaction == read.transaction
-      and pair(history, read, own) is not none
+      and value_for(history, read, own) is not none
     :finished_before(source, target) => finished_before(history, source, target)
   }
 }
@@ -127,21 +128,23 @@ fn finished_before<K: Key + Copy + Owned>(history: History<K>, source: Size, tar
     and first.finished < second.started
 }
 
-// The list that a read returned and the value that an append added, if they're of the same key.
-fn pair<K: Key + Copy + Owned>(history: History<K>, read: OpId, append: OpId) -> ([Int], Int)? {
-  from history
-
-  :read(read_key, list) = try history.op(read) else return none
+// The value that an append added, if it's to the key of a read.
+fn value_for<K: Key + Copy + Owned>(history: History<K>, read: OpId, append: OpId) -> Int? {
+  :read(read_key, _) = try history.op(read) else return none
   :append(key, value) = try history.op(append) else return none
-  if key == read_key { (list[..], value) } else { none }
+  if key == read_key { value } else { none }
+}
+
+fn has<K: Key + Copy + Owned>(history: History<K>, read: OpId, value: Int) -> Bool {
+  history.find_in(read, value) is not none
 }
 
 fn sees<K: Key + Copy + Owned>(history: History<K>, read: OpId, append: OpId) -> Bool {
-  pair(history, read, append) is some((list, value)) and list.has(value)
+  value_for(history, read, append) is some(value) and has(history, read, value)
 }
 
 fn misses<K: Key + Copy + Owned>(history: History<K>, read: OpId, append: OpId) -> Bool {
-  pair(history, read, append) is some((list, value)) and not list.has(value)
+  value_for(history, read, append) is some(value) and not has(history, read, value)
 }
 
 // Whether a read has `first`, with no `second` up to that point.
@@ -151,9 +154,10 @@ fn sees_first<K: Key + Copy + Owned>(
   first: OpId,
   second: OpId,
 ) -> Bool {
-  (list, first_value) = pair(history, read, first) else return false
-  (_, second_value) = pair(history, read, second) else return false
-  list.find(first_value) is some(at) and not list[..=at].has(second_value)
+  first_value = value_for(history, read, first) else return false
+  second_value = value_for(history, read, second) else return false
+  at = history.find_in(read, first_value) else return false
+  history.find_in(read, second_value) is not some(other) or at < other
 }
 
 // Whether a read shows that `first` was committed ahead of `second`. A reader sees its own appends
