@@ -113,7 +113,6 @@ proof fn no_flaw<K: Key + Copy + Owned>(
     if flaw is :interleaved(first, between, last) {
       about_sees_first(history, execution, read, first, between)
       about_sees_first(history, execution, read, between, last)
-      about_sees(history, execution, read, last)
     }
   }
 }
