@@ -1,13 +1,17 @@
 // This file is only here for its proofs. A generic function is proved for the types that it's
 // called with, so these cover keys of Text. The demo covers a record, and test/large.stet Int.
 import ./isolation {
-  Anomaly, History, Level, Outcome, Plan, Span, Transaction, Workload, check, verify,
+  Anomaly, History, Level, Options, Outcome, Plan, Span, Transaction, Workload, check, verify,
 }
 import ./src/execution { Execution }
 import ./src/verify as verifier
 
 pub fn add(edit history: History<Text>, take transaction: Transaction<Text>) {
   history.add(transaction)
+}
+
+pub fn new_workload(take key_of: fn(Int) -> Text, options: Options) -> Workload<Text> {
+  Workload<Text>.new(key_of, options)
 }
 
 pub fn next(edit workload: Workload<Text>, draw: fn() -> u64) -> Plan<Text> { workload.next(draw) }

@@ -34,10 +34,15 @@ pub type Workload<K: Owned> {
   // Nothing takes the count back, so that a value could be handed out again.
   claim every method { @last_value >= old @last_value }
 
+  // The limit on a plan's size stays the one that the user gave.
+  claim every method { @options == old @options }
+
 // `key_of` makes the user's keys from the numbers 0, 1, 2 and so on. Values are unique across all
 // keys, so it may give the same key for several numbers.
 pub fn Workload.new(take key_of: fn(Int) -> K, options: Options = Options {}) -> Workload<K>
     uses nothing {
+  claim result.options == options
+
   live = List.filled_by(options.live_keys, number => LiveKey { number })
   Workload { key_of, options, live, key_count: live.size }
 }
