@@ -11,6 +11,17 @@
   says nothing about where that append ends up.
 - Does snapshot isolation let two blind appends to one key overlap? Here it doesn't, since the first
   committer wins. A store that merges such appends may be accused at that level.
+- Should the generator cope with random numbers whose low bits are poor? Here it doesn't, since it
+  takes their remainders. With floats that were scaled up to a u64, every plan is one step on one
+  key, and the demo's read committed store passes as strict serializable. Mixing each number first
+  would cure that, but would change the transactions that every existing seed gives.
+- Should a timed-out transaction count as committed when its only reader timed out too, and is known
+  to have committed? Here it doesn't, since a witness would need a chain of sightings. So if T0
+  appends to x and y, T1 reads T0's x and appends to z, both time out, and T2 reads T1's z and an
+  empty y, nothing is found. The final reads reveal it, unless the store has lost T0's appends.
+- Should a large tangle be searched until it gives its shortest cycle of every kind? Here it isn't,
+  since that could take quadratic time. The store is still accused, but a tangle of 320 can give a
+  witness of 320 steps, and not name a write cycle between two of them.
 
 ## Rules that must always hold
 1. A store is never accused falsely: no execution at an anomaly's level could explain its witness.

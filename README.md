@@ -53,6 +53,8 @@ fn main() {
 ```
 demo/ does the same with interleaved players, aborts and timeouts, against stores at four levels. `Options` sets how many keys are in use, how long transactions are, the share of reads, and when a key is replaced by a fresh one.
 
+The numbers that you supply have to be random in their low bits. A float that's scaled up to a u64 isn't, and gives transactions too simple to show most anomalies.
+
 The verdict is only as true as the history:
 - Start with empty lists, and record every transaction that was sent, in any order.
 - Report `:aborted` only if the transaction certainly took no effect. If in doubt, report `:timed_out`.

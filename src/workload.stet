@@ -48,7 +48,7 @@ pub fn Workload.new(take key_of: fn(Int) -> K, options: Options = Options {}) ->
 }
 
 // Returns the next transaction to run. `draw` supplies the random numbers, and is the only
-// source of chance.
+// source of chance. Each choice is a remainder, so their low bits have to be random.
 pub fn Workload.next(edit self, draw: fn() -> u64) -> Plan<K> uses nothing {
   claim 1 <= result.requests.size <= @options.max_steps
 
