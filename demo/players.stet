@@ -24,11 +24,23 @@ pub fn play(
   seed: u64,
   options: Options = Options {},
 ) -> History<Chest> {
+  var numbers = random.stream(seed, 1)
+  play_from(game, transactions, seed, options, () => numbers.next())
+}
+
+// `draw` supplies the workload's numbers, and `seed` decides the interleaving and the timeouts.
+fn play_from(
+  take game: Game,
+  transactions: Size,
+  seed: u64,
+  options: Options,
+  draw: fn() -> u64,
+) -> History<Chest> {
   var run = Run { game, rng: random.new(seed) }
   var workload = Workload<Chest>.new(chest_of, options)
   var turns = List<Turn>()
   for _ in 0..transactions {
-    plan = workload.next(() => run.rng.next())
+    plan = workload.next(draw)
     turns.push(run.begin(plan))
     if turns.size == player_count { run.finish_one(edit turns) }
   }
