@@ -1,4 +1,5 @@
 import random
+import ./sources { Common, Source }
 
 fn name_of(number: Int) -> Text { "key {number}" }
 
@@ -77,6 +78,70 @@ test "without a limit on appends, the keys never change" {
   }
 
   expect keys.keys().sorted() == ["key 0", "key 1"]
+}
+
+fn key_number(number: Int) -> Int { number }
+
+fn plans_from(take source: Source, options: Options, count: Size) -> List<Plan<Int>> {
+  var workload = Workload<Int>.new(key_number, options)
+  List.filled_by(count, _ => workload.next(() => source.next()))
+}
+
+fn key_and_kind(request: Request<Int>) -> (Int, Bool) {
+  match request {
+    :append(key, _) => (key, false)
+    :read(key) => (key, true)
+  }
+}
+
+// Expects this many different outcomes, each with a share from `least` to `most` percent.
+fn expect_shares<T: Key + Copy + Owned>(outcomes: [T], count: Size, least: F64, most: F64) {
+  var tally = Map<T, Int>()
+  for outcome in outcomes { tally.increment(outcome) }
+  expect tally.size == count
+  for _, times in tally {
+    expect least <= 100.0 * F64(times) / F64(outcomes.size) <= most
+  }
+}
+
+const lasting_keys = Options { appends_per_key: none }
+
+test "a common source gives each length equally often" {
+  plans = plans_from(each(Common.all).source(), lasting_keys, 10_000)
+  expect_shares(plans.map(plan => plan.requests.size), 4, 22.0, 28.0)
+}
+
+test "a common source reads and appends to each key equally often" {
+  plans = plans_from(each(Common.all).source(), lasting_keys, 10_000)
+  expect_shares(plans.flat_map(plan => plan.requests.map(key_and_kind)), 16, 5.0, 7.5)
+}
+
+test "with a common source, a plan's length says nothing of the next one's" {
+  plans = plans_from(each(Common.all).source(), lasting_keys, 10_000)
+  sizes = plans.map(plan => plan.requests.size)
+  expect_shares(List.filled_by(sizes.size - 1, at => (sizes[at], sizes[at + 1])), 16, 4.5, 8.0)
+}
+
+test "scaled floats give no reads at 0%, and no appends at 100%" {
+  read_percent = each(0, 100)
+  for plan in plans_from(Common.scaled_float.source(), Options { read_percent }, 1000) {
+    expect plan.requests.all(request => (request is :read(_)) == (read_percent == 100))
+  }
+}
+
+test "a constant gives valid plans, and the same ones to a second workload" {
+  number = each(u64(0), u64.max_value())
+  var first = Workload<Text>.new(name_of), second = Workload<Text>.new(name_of)
+  var values = Set<Int>()
+  for _ in 0..1000 {
+    plan = first.next(() => number)
+    expect 1 <= plan.requests.size <= 4 and plan == second.next(() => number)
+    for request in plan.requests {
+      :append(_, value) = request else continue
+      expect not values.has(value)
+      values.add(value)
+    }
+  }
 }
 
 const sample = Plan<Int> { requests: [:read(7), :append(7, 2), :read(8), :append(8, 3)] }
