@@ -37,3 +37,32 @@ pub fn Common.source(self) -> Source {
       :congruential(Congruential { multiplier: 1664525, increment: 1013904223, modulus: 1 << 32 })
   }
 }
+
+// Describes a source that has to serve as well as a good one, for a test to generate.
+pub type Adequate = sixteen_bits(Shift, u64) | full_period(Modulus, u32, u32)
+
+pub type Shift = Int where 0 <= it <= 48
+
+// `step` is a multiple of each of the value's prime factors, and of 4 if the value is.
+pub table Modulus | value: i128             | step: i128 {
+  two_to_32       | 1 << 32                 | 4
+  two_to_48       | 1 << 48                 | 4
+  two_to_64       | 1 << 64                 | 4
+  three_to_21     | 10_460_353_203          | 3
+  ten_to_10       | 10_000_000_000          | 20
+}
+
+pub fn Adequate.source(self, seed: u64) -> Source {
+  match self {
+    :sixteen_bits(shift, rest) =>
+      :bits(Bits { rng: random.new(seed), mask: u64(0xffff) << shift, rest })
+
+    // The period is full by the Hull-Dobell theorem, even for a mere counter.
+    :full_period(modulus, a, c) => :congruential(Congruential {
+      multiplier: 1 + modulus.step * i128(a),
+      increment: 1 + modulus.step * i128(c),
+      modulus: modulus.value,
+      last: i128(seed),
+    })
+  }
+}

@@ -1,5 +1,5 @@
 import random
-import ./sources { Common, Source }
+import ./sources { Adequate, Bits, Common, Source }
 
 fn name_of(number: Int) -> Text { "key {number}" }
 
@@ -141,6 +141,103 @@ test "a constant gives valid plans, and the same ones to a second workload" {
       expect not values.has(value)
       values.add(value)
     }
+  }
+}
+
+type Topic = length | key | kind
+
+// `outcome` is the length less one, or the key's number, or 1 for a read and 0 for an append.
+data Choice { topic: Topic, outcome: Int }
+
+fn choices_in(plan: Plan<Int>) -> List<Choice> {
+  var choices: List<Choice> = [Choice { topic: :length, outcome: plan.requests.size - 1 }]
+  for (key, is_read) in plan.requests.map(key_and_kind) {
+    choices.push(Choice { topic: :key, outcome: key })
+    choices.push(Choice { topic: :kind, outcome: if is_read { 1 } else { 0 } })
+  }
+
+  choices
+}
+
+// The probability of each outcome, according to the options.
+fn chances(topic: Topic, options: Options) -> List<F64> {
+  reads = F64(options.read_percent) / 100.0
+  match topic {
+    :length => List.filled(options.max_steps, 1.0 / F64(options.max_steps))
+    :key => List.filled(options.live_keys, 1.0 / F64(options.live_keys))
+    :kind => [1.0 - reads, reads]
+  }
+}
+
+// By Bernstein's inequality, true chance puts a count this far out less than once in 10^10 tries.
+fn is_plausible(count: Int, trials: Int, chance: F64) -> Bool {
+  mean = F64(trials) * chance
+  (F64(count) - mean).abs() <= 7.0 * (mean * (1.0 - chance)).sqrt() + 17.0
+}
+
+// Expects each topic's outcomes to follow the options, both overall and whatever the latest length,
+// key or kind was.
+fn expect_fair(plans: [Plan<Int>], options: Options) {
+  choices = plans.flat_map(choices_in)
+  for topic in Topic.all {
+    odds = chances(topic, options)
+    for given in Topic.all {
+      var rows = chances(given, options).map(_ => List.filled(odds.size, 0)), latest = 0
+      for choice in choices {
+        if choice.topic == topic { rows[latest][choice.outcome] += 1 }
+        if choice.topic == given { latest = choice.outcome }
+      }
+
+      overall = List.filled_by(odds.size, outcome => rows.sum(row => row[outcome]))
+      for row in rows + [overall] {
+        for outcome, count in row { expect is_plausible(count, row.sum(), odds[outcome]) }
+      }
+    }
+  }
+}
+
+type Dozen = Int where 1 <= it <= 12
+
+test "with any adequate source, each choice follows the options, whatever came before it" (
+  adequate: Adequate,
+  seed: u64,
+  live_keys: Dozen,
+  max_steps: Small,
+  read_percent: Percent,
+) {
+  options = Options { live_keys, max_steps, read_percent, appends_per_key: none }
+  expect_fair(plans_from(adequate.source(seed), options, 4000), options)
+}
+
+test "so do the first plans of many workloads" (adequate: Adequate, seed: u64) {
+  var source = adequate.source(seed)
+  plans = List.filled_by(2000, _ => {
+    var workload = Workload<Int>.new(key_number, lasting_keys)
+    workload.next(() => source.next())
+  })
+
+  expect_fair(plans, lasting_keys)
+}
+
+test "any adequate source reaches as many keys as a good one, though 16 bits can't number them" (
+  adequate: Adequate,
+  seed: u64,
+) {
+  (live_keys, steps) = (100_000, 20_000)
+  plans = plans_from(adequate.source(seed), Options { live_keys, max_steps: 1 }, steps)
+  reached = Set.of(plans.map(plan => key_and_kind(plan.requests[0]).0))
+  expect is_plausible(reached.size, live_keys, 1.0 - (1.0 - 1.0 / F64(live_keys)).powi(steps))
+}
+
+// Choices would be spread just as evenly by a generator that ignored some bits, or all of them.
+test "each bit of the numbers affects the plans" (rest: u64) {
+  for bit in 0..64 {
+    mask = u64(1) << bit
+    runs = [1, 2].map(seed => {
+      plans_from(:bits(Bits { rng: random.new(seed), mask, rest }), Options {}, 30)
+    })
+
+    expect runs[0] != runs[1]
   }
 }
 
