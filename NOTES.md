@@ -11,10 +11,6 @@
   says nothing about where that append ends up.
 - Does snapshot isolation let two blind appends to one key overlap? Here it doesn't, since the first
   committer wins. A store that merges such appends may be accused at that level.
-- Should the generator cope with random numbers whose low bits are poor? Here it doesn't, since it
-  takes their remainders. With floats that were scaled up to a u64, every plan is one step on one
-  key, and the demo's read committed store passes as strict serializable. Mixing each number first
-  would cure that, but would change the transactions that every existing seed gives.
 - Should a timed-out transaction count as committed when its only reader timed out too, and is known
   to have committed? Here it doesn't, since a witness would need a chain of sightings. So if T0
   appends to x and y, T1 reads T0's x and appends to z, both time out, and T2 reads T1's z and an
@@ -32,6 +28,9 @@
 6. The same random numbers give the same transactions.
 7. Inferring dependencies takes time roughly linear in the history's size. So do verifying and
    describing all that `check` returns, however many witnesses cite one list.
+8. The quality of a workload doesn't depend on which bits of the supplied numbers are random. Each
+   choice follows the options, and none can be told from the one before it.
+9. No source of numbers is refused, or makes the generator hang or panic.
 
 ## Other rules that a user would notice
 - A timed-out transaction is held to its reads, and can be part of a cycle, only once a transaction
@@ -51,6 +50,8 @@
   gets its gravest name.
 - Anomalies are listed from the weakest level up, and then by their first transaction.
 - `describe` quotes a list of more than eight values as its ends and the values that matter.
+- Each choice takes one number, and depends on all that the workload was given before it. So to
+  repeat a plan, give a new workload the same numbers from the start.
 - `Plan.observed` leaves out unanswered reads, so a witness's steps count the recorded operations and
   not the plan's requests.
 - `check` panics if a level's graph would have more than 2^30 nodes or edges.

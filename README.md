@@ -53,7 +53,7 @@ fn main() {
 ```
 demo/ does the same with interleaved players, aborts and timeouts, against stores at four levels. `Options` sets how many keys are in use, how long transactions are, the share of reads, and when a key is replaced by a fresh one.
 
-The numbers that you supply have to be random in their low bits. A float that's scaled up to a u64 isn't, and gives transactions too simple to show most anomalies.
+Any source of numbers will do if at least 16 neighboring bits of each are random, wherever those lie. So will a linear congruential generator with a full period of 2^32 or more. A source with no chance in it, such as a constant, isn't refused, and still gives valid plans, though they may be useless.
 
 The verdict is only as true as the history:
 - Start with empty lists, and record every transaction that was sent, in any order.
@@ -98,4 +98,5 @@ The proofs are checked for keys of Text and a record, and all but `Plan.observed
 - That the proofs' levels allow every execution that the search of commit orders finds.
 - That each step of a cycle is the strongest dependency there is, and that no transaction could be dropped from it without making the anomaly milder. Where up to 32 transactions have dependencies of one kind, each on a key of its own, the witness is their shortest cycle. In general a shorter one may exist.
 - That the time is roughly linear. For each of 25 shapes, test/large.stet fails if a history of 100,000 transactions or steps takes over ten times as long as 100 histories of 1,000. It times recording and checking, both with and without describing every anomaly. That catches a quadratic step on those shapes, and not a constant slowdown.
-- An anomaly's name within its level, the wording of witnesses, and the generator's choice of keys and operations.
+- That the generator's choices of lengths, keys and operations follow the options, and that none can be told from the one before it. This is tested statistically, with 16 random bits at any position and with generated congruential generators (src/workload.tests). With six common sources, the demo's lost updates and write skews are found (demo/players.tests).
+- An anomaly's name within its level, and the wording of witnesses.

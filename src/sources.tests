@@ -44,12 +44,12 @@ pub type Adequate = sixteen_bits(Shift, u64) | full_period(Modulus, u32, u32)
 pub type Shift = Int where 0 <= it <= 48
 
 // `step` is a multiple of each of the value's prime factors, and of 4 if the value is.
-pub table Modulus | value: i128             | step: i128 {
-  two_to_32       | 1 << 32                 | 4
-  two_to_48       | 1 << 48                 | 4
-  two_to_64       | 1 << 64                 | 4
-  three_to_21     | 10_460_353_203          | 3
-  ten_to_10       | 10_000_000_000          | 20
+pub table Modulus | value: i128    | step: i128 {
+  two_to_32       | 1 << 32        | 4
+  two_to_48       | 1 << 48        | 4
+  two_to_64       | 1 << 64        | 4
+  three_to_21     | 10_460_353_203 | 3
+  ten_to_10       | 10_000_000_000 | 20
 }
 
 pub fn Adequate.source(self, seed: u64) -> Source {

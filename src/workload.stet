@@ -1,5 +1,6 @@
 // Makes up transactions for the user to run, and turns what came back into a history's entries.
 
+import splitmix
 import ./history { Op, Outcome, Span, Transaction }
 
 // One operation for the store to run.
@@ -24,12 +25,26 @@ pub data Options {
 
 type LiveKey { number: Int, appends: Int = 0 }
 
+// Turns the user's numbers into even choices, whichever of their bits are random. It keeps a hash
+// of all the numbers so far, since one with 16 random bits can't choose evenly among many keys,
+// however it's scrambled.
+type Chooser { hash: u64 = 0 }
+
+fn Chooser.below(edit self, number: u64, limit: Positive) -> Int {
+  claim 0 <= result < limit
+
+  // Without the increment, a source of zeros would leave the hash at 0.
+  @hash = splitmix.mix(@hash +% number +% splitmix.increment)
+  Int(@hash % u64(limit))
+}
+
 pub type Workload<K: Owned> {
   key_of: fn(Int) -> K,
   options: Options,
   live: List<LiveKey>,
   key_count: Size,
   last_value: Int = 0,
+  chooser: Chooser = Chooser {},
 }
   // Nothing takes the count back, so that a value could be handed out again.
   claim every method { @last_value >= old @last_value }
@@ -48,7 +63,7 @@ pub fn Workload.new(take key_of: fn(Int) -> K, options: Options = Options {}) ->
 }
 
 // Returns the next transaction to run. `draw` supplies the random numbers, and is the only
-// source of chance. Each choice is a remainder, so their low bits have to be random.
+// source of chance. Any 16 neighboring bits of them that are random will do.
 pub fn Workload.next(edit self, draw: fn() -> u64) -> Plan<K> uses nothing {
   claim 1 <= result.requests.size <= @options.max_steps
 
@@ -56,12 +71,12 @@ pub fn Workload.next(edit self, draw: fn() -> u64) -> Plan<K> uses nothing {
   claim values_rise(result.requests, old @last_value, @last_value)
 
   var requests = List<Request<K>>()
-  for done in 0..=below(draw(), @options.max_steps) {
+  for done in 0..=@chooser.below(draw(), @options.max_steps) {
     invariant requests.size == done and values_rise(requests, old @last_value, @last_value)
 
-    slot = below(draw(), @live.size)
+    slot = @chooser.below(draw(), @live.size)
     key = @key_of(@live[slot].number)
-    if below(draw(), 100) < @options.read_percent {
+    if @chooser.below(draw(), 100) < @options.read_percent {
       requests.push(:read(key))
     } else {
       @last_value += 1
@@ -83,8 +98,6 @@ spec fn values_rise<K>(requests: [Request<K>], low: Int, high: Int) -> Bool {
     }
   }
 }
-
-fn below(random: u64, limit: Positive) -> Int { Int(random % u64(limit)) }
 
 fn Workload.count_append(edit self, slot: Size) {
   @live[slot].appends += 1
