@@ -1,23 +1,7 @@
 # Notes
 
 ## Open questions
-- SPEC.md leaves the levels to the builder. They are read committed, snapshot isolation,
-  serializable and strict serializable. Read uncommitted is left out, since it lets a read show
-  almost anything.
-- Is a transaction that aborted owed consistent reads? Here it isn't, since optimistic stores abort
-  a transaction because of what it read. Its reads are never held against the store.
-- Does read committed let a transaction read its own append on top of a state that another commit
-  then extends? Here it does, as in a store that buffers appends until the commit. So such a read
-  says nothing about where that append ends up.
-- Does snapshot isolation let two blind appends to one key overlap? Here it doesn't, since the first
-  committer wins. A store that merges such appends may be accused at that level.
-- Should a timed-out transaction count as committed when its only reader timed out too, and is known
-  to have committed? Here it doesn't, since a witness would need a chain of sightings. So if T0
-  appends to x and y, T1 reads T0's x and appends to z, both time out, and T2 reads T1's z and an
-  empty y, nothing is found. The final reads reveal it, unless the store has lost T0's appends.
-- Should a large tangle be searched until it gives its shortest cycle of every kind? Here it isn't,
-  since that could take quadratic time. The store is still accused, but a tangle of 320 can give a
-  witness of 320 steps, and not name a write cycle between two of them.
+None.
 
 ## Rules that must always hold
 1. A store is never accused falsely: no execution at an anomaly's level could explain its witness.
@@ -33,8 +17,18 @@
 9. No source of numbers is refused, or makes the generator hang or panic.
 
 ## Other rules that a user would notice
-- A timed-out transaction is held to its reads, and can be part of a cycle, only once a transaction
-  that was reported as committed has read one of its appends.
+- There is no read uncommitted level, since it lets a read show almost anything.
+- An aborted transaction's reads are never held against the store, since optimistic stores abort a
+  transaction because of what it read.
+- Read committed allows appends that are buffered until the commit. A transaction may read its own
+  append on top of a state that another commit then extends, so such a read says nothing about where
+  that append ends up.
+- Under snapshot isolation the first committer wins, even between blind appends. A store that merges
+  such appends may be accused at that level.
+- A timed-out transaction counts as committed only once a transaction that was reported as committed
+  has read one of its appends. Until then it isn't held to its reads, and can't be part of a cycle.
+  So an anomaly can be missed if its only reader timed out too. The final reads reveal it, unless
+  the store has lost those appends.
 - A timed-out transaction's finish time is ignored, since it may commit later. Spans that touch count
   as overlapping.
 - Each flawed read is reported once: for its first bad value, or else for an append that it lacks,
@@ -44,8 +38,10 @@
   a witness at that level or a weaker one, and at most one of each of that level's kinds. That's the
   shortest that up to 32 searches find, after any transaction whose neighbors depend on each other
   directly has been dropped, unless it would then take a stronger level to forbid the cycle. So the
-  number of anomalies isn't a count of the store's mistakes, and a tangle may hold a kind that isn't
-  named.
+  number of anomalies isn't a count of the store's mistakes.
+- A large tangle needn't give its shortest cycle, or one of every kind, since finding those could
+  take quadratic time. The store is still accused, but a tangle of 320 can give a witness of 320
+  steps, and not name a write cycle between two of them.
 - Each step of a cycle is the strongest dependency between its two transactions, so that the cycle
   gets its gravest name.
 - Anomalies are listed from the weakest level up, and then by their first transaction.
