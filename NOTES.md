@@ -6,15 +6,21 @@ None.
 ## Rules that must always hold
 1. A store is never accused falsely: no execution at an anomaly's level could explain its witness.
 2. Anyone can check a witness against the history alone, and a forged one is rejected.
-3. A serial history is never accused.
+3. A serial history whose order respects its marks is never accused, whenever its timed-out
+   transactions commit, if ever.
 4. A transaction that timed out may have committed or not, and neither is held against the store.
 5. No value is appended to a key twice, so every value that's read names one writer.
 6. The same random numbers give the same transactions.
 7. Inferring dependencies takes time roughly linear in the history's size. So do verifying and
-   describing all that `check` returns, however many witnesses cite one list.
+   describing all that `check` returns, however many witnesses cite one list, and however many
+   clients, final reads and losses there are.
 8. The quality of a workload doesn't depend on which bits of the supplied numbers are random. Each
    choice follows the options, and none can be told from the one before it.
 9. No source of numbers is refused, or makes the generator hang or panic.
+10. Every acknowledged transaction whose append an acknowledged final read lacks is named as lost,
+    exactly once, at every level.
+11. Every anomaly that a history gives without its marks is still reported with them.
+12. No two transactions have the same client and turn, and no final transaction appends.
 
 ## Other rules that a user would notice
 - There is no read uncommitted level, since it lets a read show almost anything.
@@ -44,7 +50,21 @@ None.
   steps, and not name a write cycle between two of them.
 - Each step of a cycle is the strongest dependency between its two transactions, so that the cycle
   gets its gravest name.
-- Anomalies are listed from the weakest level up, and then by their first transaction.
+- A client or a turn may be any Int. A transaction with a bad mark and a reused value is refused for
+  its mark.
+- A timed-out transaction's append is only lost if that very append was read, though the read may be
+  flawed. If only another of its appends was, a final read that lacks it makes a cycle instead.
+- A read that's flawed, or disagrees with its key's longest, is neither blamed for going back on its
+  client's earlier turns nor held against the later ones. The longest read itself is both.
+- A cycle needs the marks if, without them, the same ring of transactions isn't forbidden at its
+  level. Such cycles are sought in tangles of their own, which the marks may have made larger. One
+  that also holds a cycle that needs no marks may give only that cycle's witness.
+- Those tangles take no dependency from a read that lacks what its mark promises, whether or not a
+  witness cites it. Like a flawed read, it can still show that a timed-out transaction committed.
+- In a cycle, following by a mark is weaker than having read or appended after, and stronger than a
+  miss or real time.
+- Anomalies are listed from the weakest level up, and then by their first transaction. For a
+  `lost_append`, that's the one that lost it.
 - `describe` quotes a list of more than eight values as its ends and the values that matter.
 - Each choice takes one number, and depends on all that the workload was given before it. So to
   repeat a plan, give a new workload the same numbers from the start.
