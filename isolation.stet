@@ -16,7 +16,10 @@ pub type Op<K> = history.Op<K>
 pub type OpId = history.OpId
 pub type Outcome = history.Outcome
 pub type Span = history.Span
+pub type Mark = history.Mark
 pub type ReusedValue = history.ReusedValue
+pub type ReusedTurn = history.ReusedTurn
+pub type FinalAppend = history.FinalAppend
 
 pub type Workload<K: Owned> = workload.Workload<K>
 pub type Options = workload.Options

@@ -216,6 +216,9 @@ test "keys may be numbers" {
 test "a refusal says what was wrong" {
   expect "{ReusedValue { value: 5, step: 1 }}"
     == "step 1 appends 5 to a key again, but a value can be used only once, even in a retry"
+  expect "{ReusedTurn { client: 1, turn: 3, holder: 0 }}"
+    == "client 1's turn 3 is already T0, but a turn can be used only once"
+  expect "{FinalAppend { step: 2 }}" == "step 2 appends, but a final transaction can only read"
   expect "{WrongListCount { reads: 2, lists: 1 }}"
     == "a transaction with 2 reads can't have returned 1 list"
 }

@@ -1,7 +1,7 @@
 // This file is only here for its proofs. A generic function is proved for the types that it's
 // called with, so these cover keys of Text. The demo covers a record, and test/large.stet Int.
 import ./isolation {
-  Anomaly, History, Level, Options, Outcome, Plan, Span, Transaction, Workload, check, verify,
+  Anomaly, History, Level, Mark, Options, Outcome, Plan, Span, Transaction, Workload, check, verify,
 }
 import ./src/execution { Execution }
 import ./src/verify as verifier
@@ -21,8 +21,9 @@ pub fn observed(
   lists: [List<Int>],
   outcome: Outcome,
   span: Span?,
+  mark: Mark?,
 ) -> Transaction<Text> {
-  plan.observed(lists, outcome, span)
+  plan.observed(lists, outcome, span, mark)
 }
 
 // However a witness was made, it's rejected if the store could have been right.

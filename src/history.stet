@@ -17,8 +17,21 @@ pub type Outcome = committed | aborted | timed_out
 // choice, but all clients have to read the same clock.
 pub data Span { started: Int, finished: Int } where started <= finished
 
-// Only strict serializability looks at the span.
-pub data Transaction<K> { ops: List<Op<K>>, outcome: Outcome, span: Span? = none }
+// What a transaction is known to have begun after. It's taken on trust, and needs no clock.
+pub type Mark =
+  // The client began it after its lower turns had ended or timed out. Turns may have gaps.
+  | turn(client: Int, turn: Int)
+  // It began after the store had recovered, and every transaction that isn't final had ended or
+  // timed out. It only reads.
+  | final
+
+// Only strict serializability looks at the span. Every level looks at the mark.
+pub data Transaction<K> {
+  ops: List<Op<K>>,
+  outcome: Outcome,
+  span: Span? = none,
+  mark: Mark? = none,
+}
 
 // A transaction's position in the history, and an operation's position in that transaction.
 pub data OpId { transaction: Size, step: Size }
@@ -33,6 +46,7 @@ pub type History<K: Key + Copy + Owned> {
   pub readonly transactions: List<Transaction<K>> = [],
   appends: Map<(K, Int), OpId> = Map(),
   long_reads: Map<OpId, ListIndex> = Map(),
+  turns: Map<(Int, Int), Size> = Map(),
 }
   // Every append is in the index, so no two have the same key and value.
   claim every number, transaction in @transactions {
@@ -54,6 +68,30 @@ pub type History<K: Key + Copy + Owned> {
     id.transaction < @transactions.size
       and is_index_of(index, @transactions[id.transaction].ops, id.step)
   }
+
+  // Every turn is in the index, so no two transactions have the same client and turn.
+  claim every number, transaction in @transactions {
+    if transaction.mark is some(:turn(client, turn)) { @turns.get((client, turn)) == number }
+  }
+
+  // That index has nothing else either, so it can't refuse a fresh turn.
+  claim every pair, number in @turns {
+    number < @transactions.size and @transactions[number].mark == Mark.turn(pair.0, pair.1)
+  }
+
+  // No final transaction appends.
+  claim every transaction in @transactions { not is_final_writer(transaction) }
+
+spec fn is_final_writer<K>(transaction: Transaction<K>) -> Bool {
+  transaction.mark is some(:final) and any op in transaction.ops { op is :append(_, _) }
+}
+
+// Whether a transaction is final and appends, or has a recorded transaction's client and turn.
+spec fn is_mismarked<K>(recorded: [Transaction<K>], transaction: Transaction<K>) -> Bool {
+  is_final_writer(transaction)
+    or (transaction.mark is some(:turn(_, _))
+      and any other in recorded { other.mark == transaction.mark })
+}
 
 spec fn is_index_of<K>(index: ListIndex, ops: [Op<K>], step: Size) -> Bool {
   ops.get(step) is some(:read(_, list)) and index.fits(list)
@@ -81,14 +119,35 @@ ReusedValue is Shown {
   }
 }
 
+// A transaction has the client and turn of one that's already recorded, whose number is `holder`.
+pub data ReusedTurn { client: Int, turn: Int, holder: Size }
+
+ReusedTurn is Shown {
+  fn text(self) -> Text {
+    "client {@client}'s turn {@turn} is already T{@holder}, but a turn can be used only once"
+  }
+}
+
+// A transaction is marked as final, and appends.
+pub data FinalAppend { step: Size }
+
+FinalAppend is Shown {
+  fn text(self) -> Text {
+    "step {@step} appends, but a final transaction can only read"
+  }
+}
+
 pub fn History.new() -> History<K> { History {} }
 
 // Records a transaction, and returns the number that witnesses know it by. A reused value is
-// refused, since a read of it wouldn't say which append it saw. The history is then unchanged.
+// refused, since a read of it wouldn't say which append it saw. So are a reused turn and a final
+// transaction that appends. The history is then unchanged.
 pub fn History.add(edit self, take transaction: Transaction<K>) -> ignorable Size
-    fails ReusedValue {
+    fails ReusedValue | ReusedTurn | FinalAppend {
   spec ops = old transaction.ops
-  claim fails == any step in 0..ops.size { is_reuse(old @transactions, ops, step) }
+  claim fails
+    == (is_mismarked(old @transactions, old transaction)
+      or any step in 0..ops.size { is_reuse(old @transactions, ops, step) })
   claim if succeeds {
     result == old @transactions.size
       and identical(@transactions, old @transactions + [old transaction])
@@ -96,6 +155,7 @@ pub fn History.add(edit self, take transaction: Transaction<K>) -> ignorable Siz
     identical(self, old self)
   }
 
+  @check_mark(transaction)
   number = @transactions.size
   var added = Map<(K, Int), OpId>()
   for step, op in transaction.ops {
@@ -132,8 +192,23 @@ pub fn History.add(edit self, take transaction: Transaction<K>) -> ignorable Siz
     }
   }
 
+  if transaction.mark is some(:turn(client, turn)) { @turns[(client, turn)] = number }
   @transactions.push(transaction)
   number
+}
+
+fn History.check_mark(self, transaction: Transaction<K>) fails ReusedTurn | FinalAppend {
+  claim fails == is_mismarked(@transactions, transaction)
+
+  mark = transaction.mark else return
+  match mark {
+    :turn(client, turn) => if @turns.get((client, turn)) is some(holder) {
+      fail ReusedTurn { client, turn, holder }
+    }
+    :final => if transaction.ops.find_where(op => op is :append(_, _)) is some(step) {
+      fail FinalAppend { step }
+    }
+  }
 }
 
 // Returns how a transaction ended, or none if the history has no such transaction.
@@ -145,6 +220,17 @@ pub fn History.outcome(self, transaction: Size) -> Outcome? {
   }
 
   (try @transactions.get(transaction)).outcome
+}
+
+// Returns a transaction's mark, or none if it has none or the history has no such transaction.
+pub fn History.mark(self, transaction: Size) -> Mark? {
+  claim if transaction < @transactions.size {
+    result == @transactions[transaction].mark
+  } else {
+    result is none
+  }
+
+  (try @transactions.get(transaction)).mark
 }
 
 // Returns the operation at a position, or none if the history has no such position.

@@ -1,3 +1,5 @@
+import ./notation { history_of, transaction_of }
+
 fn appending(pairs: [(Text, Int)]) -> Transaction<Text> {
   Transaction { ops: pairs.map(((key, value)) => Op<Text>.append(key, value)), outcome: :committed }
 }
@@ -33,4 +35,25 @@ test "a value is found in a read's list, whether it's scanned or indexed" {
   expect history.find_in(read, 7) is none and history.find_in(read, 0, 1) is none
   expect history.find_in(read, -1, each(size, size + 1)) is none
   expect history.find_in(OpId { transaction: each(0, 2), step: 0 }, 1) is none
+}
+
+test "a reused turn and a final append are refused, and leave no trace" {
+  var history = history_of("1#3 x+1 aborted")
+  expect history.add(transaction_of("1#3 x+2")) fails ReusedTurn { client: 1, turn: 3, holder: 0 }
+  expect history.add(transaction_of("final y= x+2")) fails FinalAppend { step: 1 }
+  expect history.add(transaction_of("final x+2 aborted")) fails FinalAppend { step: 0 }
+  expect history.add(transaction_of("2#3 x+2")) == 1
+}
+
+test "a transaction that's refused for its value doesn't use up its turn" {
+  var history = history_of("x+1")
+  expect history.add(transaction_of("1#1 x+1")) fails ReusedValue { value: 1, step: 0 }
+  expect history.add(transaction_of("1#1 x+2")) == 1
+  expect history.add(transaction_of("1#1 x+2")) fails ReusedTurn { client: 1, turn: 1, holder: 1 }
+}
+
+test "turns may have gaps and come in any order, and any number of transactions may be final" {
+  history = history_of("1#9; final x=; 1#-4; final; x+1")
+  expect history.mark(0) == Mark.turn(1, 9) and history.mark(2) == Mark.turn(1, -4)
+  expect history.mark(3) == Mark.final and history.mark(each(4, 5)) is none
 }

@@ -1,8 +1,9 @@
 // A short way to write histories in tests.
-import ./history { History, Op, OpId, Outcome, Span, Transaction }
+import ./history { History, Mark, Op, OpId, Outcome, Span, Transaction }
 
 // Transactions are separated by semicolons. In each, "x+1" appends 1 to x, "x=1,2" reads x as
 // [1, 2], and "3..5" is a span. A transaction commits unless it says "aborted" or "timed_out".
+// "1#5" marks it as client 1's turn 5, and "final" as final.
 pub fn history_of(text: Str) -> History<Text> {
   var history = History<Text>.new()
   for part in text.split(';') {
@@ -12,11 +13,15 @@ pub fn history_of(text: Str) -> History<Text> {
   history
 }
 
-fn transaction_of(text: Str) -> Transaction<Text> {
+pub fn transaction_of(text: Str) -> Transaction<Text> {
   var transaction = Transaction<Text> { ops: [], outcome: :committed }
   for word in text.words() {
     if Outcome.from_name(word) is some(outcome) {
       transaction.outcome = outcome
+    } else if word == "final" {
+      transaction.mark = Mark.final
+    } else if word.cut('#') is (client, some(turn)) {
+      transaction.mark = Mark.turn(number(client), number(turn))
     } else if word.cut_text("..") is (started, some(finished)) {
       transaction.span = Span { started: number(started), finished: number(finished) }
     } else if word.cut('+') is (key, some(value)) {

@@ -1,7 +1,7 @@
 // Makes up transactions for the user to run, and turns what came back into a history's entries.
 
 import splitmix
-import ./history { Op, Outcome, Span, Transaction }
+import ./history { Mark, Op, Outcome, Span, Transaction }
 
 // One operation for the store to run.
 pub type Request<K> = append(K, Int) | read(K)
@@ -108,7 +108,8 @@ fn Workload.count_append(edit self, slot: Size) {
 }
 
 // Returns a transaction for each key so far, which only reads it. Run these last, once any faults
-// have healed, since they reveal the order of the appends that nothing else has read.
+// have healed, since they reveal the order of the appends that nothing else has read. To have lost
+// appends reported, record them with the mark `:final`.
 pub fn Workload.final_reads(self) -> List<Plan<K>> uses nothing {
   List.filled_by(@key_count, number => Plan<K> { requests: [:read(@key_of(number))] })
 }
@@ -131,10 +132,14 @@ pub fn Plan.observed<K: Copy + Owned>(
   lists: [List<Int>],
   outcome: Outcome,
   span: Span? = none,
+  mark: Mark? = none,
 ) -> Transaction<K> fails WrongListCount {
   spec unanswered = reads_in(@requests) - lists.size
   claim fails == (unanswered < 0 or (unanswered > 0 and outcome is :committed))
-  claim if succeeds { result.outcome == outcome and result.span == span }
+  claim if succeeds {
+    result.outcome == outcome and result.span == span and result.mark == mark
+  }
+
   claim if succeeds {
     result.ops.size == @requests.size - unanswered
       and every at in 0..@requests.size { is_recorded(@requests, at, lists, result.ops) }
@@ -162,7 +167,7 @@ pub fn Plan.observed<K: Copy + Owned>(
     }
   }
 
-  Transaction { ops, outcome, span }
+  Transaction { ops, outcome, span, mark }
 }
 
 spec fn reads_in<K>(requests: [Request<K>]) -> Int {

@@ -263,3 +263,9 @@ test "lists that don't match the reads are refused" {
   expect sample.observed([[1]], :committed) fails WrongListCount { reads: 2, lists: 1 }
   expect sample.observed([[], [], []], :aborted) fails WrongListCount { reads: 2, lists: 3 }
 }
+
+test "a plan is recorded with the mark that it's given, and otherwise with none" {
+  mark = each(Mark.turn(1, 5), Mark.final)
+  expect sample.observed([[1], []], :committed, mark: mark).mark == mark
+  expect sample.observed([[1], []], :committed).mark is none
+}
