@@ -78,6 +78,17 @@ test first_broken {
   "x+1 aborted; x=1"   => :read_committed
 }
 
+test "the model holds a store to its marks" {
+  expect first_broken("x+1; final x=") == :read_committed
+  expect first_broken("x+1 timed_out; final x=; final x=1") is none
+  expect first_broken("1#1 x+1; 1#2 x=") == :read_committed
+  expect first_broken("1#1 x+1 timed_out; 1#2 x=; x=1") is none
+  expect first_broken("x+1; 1#1 x=1; 1#2 x=") == :read_committed
+  expect first_broken("1#1 x+1; 1#2 x+2; x=2,1") == :read_committed
+  expect first_broken("1#1 x+1; 1#2 y=; 2#1 y+2; 2#2 x=") == :snapshot_isolation
+  expect first_broken("1#1 x+1; 1#2 y=; x= y+2") == :serializable
+}
+
 test "no execution at an anomaly's level explains its history" (seed: u64) {
   var rng = random.new(seed)
   for round in 0..40 {

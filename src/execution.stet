@@ -21,7 +21,9 @@ pub spec fn Execution.explains<K: Key + Copy + Owned>(self, history: History<K>)
   @has_outcomes(history)
     and (every read: OpId { @gives_list(history, read) })
     and (every a: OpId, b: OpId { @keeps_writers_apart(history, a, b) })
-    and every a: Size, b: Size { @keeps_real_time(history, a, b) }
+    and (every a: Size, b: Size { @keeps_real_time(history, a, b) })
+    and (every a: Size, b: Size { @keeps_marks(history, a, b) })
+    and every a: OpId, b: OpId { @keeps_values(history, a, b) }
 }
 
 // No transaction commits twice. One that timed out may commit or not.
@@ -86,6 +88,53 @@ pub spec fn Execution.keeps_real_time<K: Key + Copy + Owned>(
       and history.transactions.get(b)?.span is some(second)
       and first.finished < second.started {
     @position(a) < @position(b)
+  } else {
+    true
+  }
+}
+
+// A client's transaction follows that client's acknowledged lower turns, and a final one follows
+// every acknowledged one that isn't final.
+pub spec fn must_follow<K: Key + Copy + Owned>(
+  history: History<K>,
+  later: Size,
+  earlier: Size,
+) -> Bool {
+  history.outcome(earlier) == :committed and match history.mark(later) {
+    some(:turn(client, turn)) => history.mark(earlier) is some(:turn(its_client, lower))
+      and its_client == client
+      and lower < turn
+    some(:final) => history.mark(earlier) is not some(:final)
+    none => false
+  }
+}
+
+// If b follows a and commits, it commits after a. From snapshot isolation up, its snapshot has a.
+pub spec fn Execution.keeps_marks<K: Key + Copy + Owned>(
+  self,
+  history: History<K>,
+  a: Size,
+  b: Size,
+) -> Bool {
+  if must_follow(history, b, a) and @commits(b) { @position(a) < @snapshot(b) } else { true }
+}
+
+// If a read's transaction follows another and commits, the read has every value that the other
+// appended to its key or read there. Above read committed, its snapshot already sees to that.
+pub spec fn Execution.keeps_values<K: Key + Copy + Owned>(
+  self,
+  history: History<K>,
+  earlier: OpId,
+  read: OpId,
+) -> Bool {
+  if must_follow(history, read.transaction, earlier.transaction)
+      and @commits(read.transaction)
+      and history.op(read) is some(:read(key, list))
+      and history.op(earlier) is some(op) {
+    match op {
+      :append(its_key, value) => its_key != key or list.has(value)
+      :read(its_key, values) => its_key != key or every value in values { list.has(value) }
+    }
   } else {
     true
   }

@@ -3,7 +3,7 @@
 import random { Rng }
 import ./anomaly { Level }
 import ./execution { Execution }
-import ./history { History, Op, OpId, Outcome, Span, Transaction }
+import ./history { History, Mark, Op, OpId, Outcome, Span, Transaction }
 
 pub type Lists = Map<Text, List<Int>>
 
@@ -30,7 +30,8 @@ fn finish(all: [Transaction<Text>], so_far: Execution, states: List<Lists>) -> E
     is_too_soon =
       so_far.level is :strict_serializable and owed.any(other => precedes(all[other], transaction))
     if transaction.outcome is :aborted or is_too_soon { continue }
-    next = with_commit(so_far, at, transaction, states) else continue
+    if owed.any(other => follows(transaction, all[other])) { continue }
+    next = with_commit(so_far, at, all, states) else continue
     state = applied(states[states.size - 1], transaction.ops)
     if finish(all, next, states + [state]) is some(execution) { return execution }
   }
@@ -42,23 +43,31 @@ fn finish(all: [Transaction<Text>], so_far: Execution, states: List<Lists>) -> E
 fn with_commit(
   take execution: Execution,
   number: Size,
-  transaction: Transaction<Text>,
+  all: [Transaction<Text>],
   states: [Lists],
 ) -> Execution? {
-  latest = states[states.size - 1]
+  (transaction, latest) = (all[number], states[states.size - 1])
+  last_followed = execution.order.find_last_where(other => follows(transaction, all[other]))
+  oldest = last_followed.map(at => at + 1) else 0
   steps = List.filled_by(transaction.ops.size, step => step)
   match execution.level {
     :read_committed => for step in steps {
+      if transaction.ops[step] is :read(key, list) {
+        owed = all.filter(other => follows(transaction, other)).flat_map(it => values_in(it, key))
+        if not owed.all(value => list.has(value)) { return none }
+      }
+
       execution.views[OpId { transaction: number, step }] =
         try states.find_where(state => is_right(transaction, step, state))
     }
-    :snapshot_isolation => execution.snapshots[number] = try states.find_where(snapshot => {
-      steps.all(step => is_right(transaction, step, snapshot))
-        and transaction.ops.all(op => match op {
-          :append(key, _) => list_in(snapshot, key) == list_in(latest, key)
-          :read(_, _) => true
-        })
-    })
+    :snapshot_isolation => execution.snapshots[number] = oldest
+      + try states[oldest..].find_where(snapshot => {
+        steps.all(step => is_right(transaction, step, snapshot))
+          and transaction.ops.all(op => match op {
+            :append(key, _) => list_in(snapshot, key) == list_in(latest, key)
+            :read(_, _) => true
+          })
+      })
     :serializable | :strict_serializable => if not steps.all(
       step => is_right(transaction, step, latest)
     ) {
@@ -79,6 +88,24 @@ fn precedes(a: Transaction<Text>, b: Transaction<Text>) -> Bool {
   a.span is some(first) and b.span is some(second) and first.finished < second.started
 }
 
+pub fn follows(later: Transaction<Text>, earlier: Transaction<Text>) -> Bool {
+  if earlier.outcome is not :committed { return false }
+  if later.mark == Mark.final { return earlier.mark != Mark.final }
+  later.mark is some(:turn(client, turn))
+    and earlier.mark is some(:turn(its_client, its_turn))
+    and its_client == client
+    and its_turn < turn
+}
+
+// The values that a transaction appended to a key, or read there.
+fn values_in(transaction: Transaction<Text>, key: Text) -> List<Int> {
+  transaction.ops.flat_map(op => match op {
+    :append(its_key, value) if its_key == key => List.filled(1, value)
+    :read(its_key, list) if its_key == key => list
+    else => List<Int>()
+  })
+}
+
 pub fn list_in(state: Lists, key: Text) -> List<Int> { state.get(key) else [] }
 
 pub fn applied(state: Lists, ops: [Op<Text>]) -> Lists {
@@ -92,7 +119,11 @@ pub fn applied(state: Lists, ops: [Op<Text>]) -> Lists {
 
 // A small history from a store that's wrong now and then, in any way. With `ends_with_reads`, one
 // more transaction reads every key's final list.
-pub fn random_history(edit rng: Rng, ends_with_reads: Bool) -> History<Text> {
+pub fn random_history(
+  edit rng: Rng,
+  ends_with_reads: Bool,
+  has_marks: Bool = false,
+) -> History<Text> {
   keys = (List<Text>.filled_by(3, at => "xyz"[at..=at]))[..rng.between(1, 3)]
   var all = List.filled_by(rng.between(2, 5), number => random_transaction(edit rng, keys, number))
   var states = [Lists()] + List<Lists>()
@@ -114,6 +145,7 @@ pub fn random_history(edit rng: Rng, ends_with_reads: Bool) -> History<Text> {
     all.push(Transaction { ops, outcome: :committed })
   }
 
+  if has_marks { add_marks(edit rng, edit all, clients: 2, disorder: 0.15) }
   rng.shuffle(edit all)
   var history = History<Text>.new()
   for transaction in all {
@@ -121,6 +153,20 @@ pub fn random_history(edit rng: Rng, ends_with_reads: Bool) -> History<Text> {
   }
 
   history
+}
+
+// Marks most of some transactions, which are in the order that they ran. Only some of the last five
+// can be final. `disorder` is how often a turn is out of place.
+pub fn add_marks(edit rng: Rng, edit all: [Transaction<Text>], clients: Size, disorder: F64) {
+  count = all.size
+  for number, edit transaction in all {
+    if number >= count - 5 and transaction.ops.all(op => op is :read(_, _)) and rng.chance(0.5) {
+      transaction.mark = Mark.final
+    } else if rng.chance(0.8) {
+      place = number + if rng.chance(disorder) { rng.between(-4, 4) } else { 0 }
+      transaction.mark = Mark.turn(rng.below(clients), place * count + number)
+    }
+  }
 }
 
 fn random_transaction(edit rng: Rng, keys: [Text], number: Int) -> Transaction<Text> {
@@ -170,8 +216,8 @@ pub fn damage(edit rng: Rng, edit list: List<Int>) {
 // make.
 test "each level allows all that a stronger one does" (seed: u64) {
   var rng = random.new(seed)
-  for round in 0..10 {
-    history = random_history(edit rng, round % 2 == 0)
+  for round in 0..20 {
+    history = random_history(edit rng, round % 2 == 0, has_marks: round >= 10)
     allowed = Level.all.map(level => can_explain(history, level))
     expect allowed.reversed().is_sorted()
   }
