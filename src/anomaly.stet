@@ -26,6 +26,8 @@ pub table Kind              | level: Level {
   write_skew                | :serializable
   stale_read                | :strict_serializable
   time_travel               | :strict_serializable
+  // The rest need marks.
+  lost_append               | :read_committed
 }
 
 pub data Anomaly { kind: Kind, witness: Witness }
@@ -45,6 +47,9 @@ pub type Evidence =
   | disagreement(read: OpId, append: OpId, other_read: OpId, other_append: OpId)
   // Each transaction has to precede the next, and the last has to precede the first.
   | cycle(List<Dependency>)
+  // A final read lacks an append. Either that was acknowledged, or it timed out and `seen_by` has
+  // it, which is a read by an acknowledged transaction that isn't final.
+  | lost(read: OpId, append: OpId, seen_by: OpId?)
 
 // What's wrong with a read's list. Each OpId is an append to the key that was read.
 pub type Flaw =
@@ -109,6 +114,7 @@ pub fn Evidence.transactions(self) -> List<Size> {
     :bad_read(read, _) => [read.transaction]
     :disagreement(read, _, other_read, _) => [read.transaction, other_read.transaction]
     :cycle(cycle) => cycle.map(step => step.source()) + cycle.filter_map(step => step.reader())
+    :lost(read, append, _) => [append.transaction, read.transaction]
   }
 }
 
@@ -118,6 +124,7 @@ pub fn Evidence.kind(self) -> Kind {
     :bad_read(_, flaw) => kind_of_flaw(flaw)
     :disagreement(_, _, _, _) => :incompatible_order
     :cycle(cycle) => kind_of_cycle(cycle)
+    :lost(_, _, _) => :lost_append
   }
 }
 

@@ -37,6 +37,9 @@ pub fn Commits.has_aborted(self, transaction: Size) -> Bool { @outcomes[transact
 
 // Completes some evidence with the sightings of the timed-out transactions that it relies on.
 pub fn Commits.witness(self, take evidence: Evidence) -> Witness {
+  // A loss cites a sighting of its own, since not just any will do.
+  if evidence is :lost(_, _, _) { return Witness { evidence } }
+
   var sightings = Map<Size, Sighting>()
   for transaction in evidence.transactions() {
     if @sightings.get(transaction) is some(sighting) { sightings[transaction] = sighting }

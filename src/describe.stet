@@ -22,17 +22,33 @@ pub fn describe<K: Key + Copy + Owned + Shown>(history: History<K>, anomaly: Ano
     :cycle(cycle) => for step in cycle {
       lines.push("T{step.source()} precedes T{step.target()}: {reason_text(history, step)}.")
     }
+    :lost(read, append, seen_by) => {
+      if seen_by is some(earlier) { lines.push(sighting_text(history, earlier, append)) }
+      lines.push("{follows_text((seen_by else append).transaction, read.transaction)}.")
+      lines.push("{miss_text(history, read, append)}.")
+    }
   }
 
-  for transaction, sighting in anomaly.witness.sightings {
-    reason = reason_text(history, :saw(sighting.read, sighting.append))
-    lines.push("T{transaction} timed out, but it committed: {reason}.")
+  for _, sighting in anomaly.witness.sightings {
+    lines.push(sighting_text(history, sighting.read, sighting.append))
   }
 
   lines.join("\n  ")
 }
 
 fn spaced(name: Str) -> Text { name.replace("_", " ") }
+
+fn sighting_text<K: Key + Copy + Owned + Shown>(
+  history: History<K>,
+  read: OpId,
+  append: OpId,
+) -> Text {
+  "T{append.transaction} timed out, but it committed: {reason_text(history, :saw(read, append))}."
+}
+
+fn follows_text(earlier: Size, later: Size) -> Text {
+  "T{earlier} was acknowledged, and T{later} is final"
+}
 
 fn flaw_text<K: Key + Copy + Owned + Shown>(history: History<K>, read: OpId, flaw: Flaw) -> Text {
   values: List<Int> = match flaw {

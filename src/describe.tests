@@ -75,3 +75,17 @@ test "a list is quoted in the same way, whether or not it's long enough to be in
   expect details("{appends}; x=0,1,{rest},1")
     == "T1 read x as [0, 1, ..., 1], which has 1 more than once."
 }
+
+test "a loss says why the append was owed" {
+  expect described("x+1; final x=") == """
+    lost append, which read committed forbids:
+      T0 was acknowledged, and T1 is final.
+      T1 read x as [], which lacks T0's 1.
+    """
+  expect described("x+1 timed_out; x=1; final x=") == """
+    lost append, which read committed forbids:
+      T0 timed out, but it committed: T1 read x as [1], which has T0's 1.
+      T1 was acknowledged, and T2 is final.
+      T2 read x as [], which lacks T0's 1.
+    """
+}

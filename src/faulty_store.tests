@@ -2,13 +2,13 @@
 // is sound, and a missed anomaly isn't hidden inside one great tangle.
 import random { Rng }
 import ./history { History, Op, Outcome, Span, Transaction }
-import ./model { Lists, applied, damage, list_in }
+import ./model { Lists, add_marks, applied, damage, list_in }
 
 // How often each thing goes wrong.
 data Faults { stale: F64, torn: F64, damaged: F64, late_append: F64, wrong_clock: F64 }
 
 // Each history has its own mix of faults, and its own length of lists.
-pub fn long_history(edit rng: Rng, size: Size) -> History<Text> {
+pub fn long_history(edit rng: Rng, size: Size, has_marks: Bool = false) -> History<Text> {
   faults = Faults {
     stale: rate(edit rng),
     torn: rate(edit rng),
@@ -27,6 +27,12 @@ pub fn long_history(edit rng: Rng, size: Size) -> History<Text> {
     fill_reads(edit rng, faults, edit transaction, states, number)
   }
 
+  if has_marks {
+    // Some transactions that only read, so that there are final ones.
+    for _ in 0..rng.below(4) { all.push(last_reads(edit rng, faults, states)) }
+    add_marks(edit rng, edit all, clients: [1, 3, 20][rng.below(3)], disorder: rate(edit rng))
+  }
+
   rng.shuffle(edit all)
   var history = History<Text>.new()
   for transaction in all {
@@ -34,6 +40,14 @@ pub fn long_history(edit rng: Rng, size: Size) -> History<Text> {
   }
 
   history
+}
+
+fn last_reads(edit rng: Rng, faults: Faults, states: [Lists]) -> Transaction<Text> {
+  keys = states[states.size - 1].keys().last_items(6).filter(_ => rng.chance(0.5))
+  ops = keys.map(key => Op<Text>.read(key, []))
+  var transaction = Transaction { ops, outcome: :committed }
+  fill_reads(edit rng, faults, edit transaction, states, states.size - 1)
+  transaction
 }
 
 fn rate(edit rng: Rng) -> F64 { [0.0, 0.0, 0.04, 0.2][rng.below(4)] }

@@ -1,4 +1,6 @@
 // A short way to write histories in tests.
+import ../isolation { check }
+import ./anomaly { Evidence, Level }
 import ./history { History, Mark, Op, OpId, Outcome, Span, Transaction }
 
 // Transactions are separated by semicolons. In each, "x+1" appends 1 to x, "x=1,2" reads x as
@@ -11,6 +13,11 @@ pub fn history_of(text: Str) -> History<Text> {
   }
 
   history
+}
+
+// The evidence for all that `check` reports, which it has verified.
+pub fn report_of(text: Str, level: Level) -> List<Evidence> {
+  check(history_of(text), level).map(found => found.witness.evidence)
 }
 
 pub fn transaction_of(text: Str) -> Transaction<Text> {

@@ -6,6 +6,8 @@ import ./commits { Commits }
 import ./cycles
 import ./history { History }
 import ./links { Links }
+import ./losses
+import ./marks { marks_in }
 import ./order
 import ./precedence { Precedence }
 import ./timeline { times_in }
@@ -28,6 +30,7 @@ pub fn find_anomalies<K: Key + Copy + Owned>(
     for cycle in cycles.find(precedence, links, level) { found.push(:cycle(cycle)) }
   }
 
+  if marks_in(history, commits) is some(marks) { losses.find(keys, commits, marks, edit found) }
   found.sort_by(evidence => (Int(evidence.kind().level), evidence.transactions()[0]))
   found.map(evidence => Anomaly { kind: evidence.kind(), witness: commits.witness(evidence) })
 }

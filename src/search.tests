@@ -19,8 +19,9 @@ fn in_order(reads: [OpId]) -> List<OpId> { reads.sorted_by(read => (read.transac
 
 test "the long histories have every kind of anomaly, and some have none" {
   var rng = random.new(1), kinds = Set<Kind>(), clean = 0
-  for _ in 0..80 {
-    anomalies = find_anomalies(long_history(edit rng, 120), :strict_serializable)
+  for round in 0..160 {
+    history = long_history(edit rng, 120, has_marks: round >= 80)
+    anomalies = find_anomalies(history, :strict_serializable)
     kinds.extend(anomalies.map(found => found.kind))
     if anomalies.is_empty() { clean += 1 }
   }
@@ -35,7 +36,7 @@ test "each read that's flawed, or disagrees with the longest, is reported once" 
       match found.witness.evidence {
         :bad_read(read, _) => flawed.push(read)
         :disagreement(read, _, _, _) => disagreeing.push(read)
-        :cycle(_) => {}
+        else => {}
       }
     }
 

@@ -29,6 +29,37 @@ pub fn verify<K: Key + Copy + Owned>(history: History<K>, anomaly: Anomaly) -> B
       and shows_order(history, read, append, other_append)
       and shows_order(history, other_read, other_append, append)
     :cycle(cycle) => is_cycle(history, witness, cycle)
+    :lost(read, append, seen_by) => is_lost(history, read, append, seen_by)
+  }
+}
+
+fn is_lost<K: Key + Copy + Owned>(
+  history: History<K>,
+  read: OpId,
+  append: OpId,
+  seen_by: OpId?,
+) -> Bool {
+  is_owed = match seen_by {
+    none => follows(history, read.transaction, append.transaction)
+    some(earlier) => history.outcome(append.transaction) == :timed_out
+      and follows(history, read.transaction, earlier.transaction)
+      and sees(history, earlier, append)
+  }
+
+  is_owed
+    and history.mark(read.transaction) is some(:final)
+    and history.outcome(read.transaction) == :committed
+    and misses(history, read, append)
+}
+
+// A transaction that timed out may commit at any later time, so nothing follows it.
+fn follows<K: Key + Copy + Owned>(history: History<K>, later: Size, earlier: Size) -> Bool {
+  if history.outcome(earlier) != :committed { return false }
+  match (history.mark(earlier), history.mark(later)) {
+    (some(:turn(client, lower)), some(:turn(its_client, turn))) =>
+      client == its_client and lower < turn
+    (none | some(:turn(_, _)), some(:final)) => true
+    else => false
   }
 }
 

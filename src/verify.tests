@@ -98,3 +98,23 @@ test "evidence that cites the wrong operations, or ones that don't exist, is rej
   expect not accepts("x= y+1; y= x+1", :cycle([wrong, :missed(op(1), op(0, 1))]))
   expect not accepts("1..2", :cycle([:finished_before(0, 7), :finished_before(7, 0)]))
 }
+
+// The first transaction's append is lost to the second's read.
+fn shows_loss(text: Str, seen_by: OpId?) -> Bool { accepts(text, :lost(op(1), op(0), seen_by)) }
+
+test shows_loss {
+  "x+1; final x=", none                           => true
+  "x+1; x=", none                                 => false
+  "1#1 x+1; 1#2 x=", none                         => false
+  "x+1; final x=1", none                          => false
+  "x+1; final y=", none                           => false
+  "x+1; final x= timed_out", none                 => false
+  "x+1 aborted; final x=", none                   => false
+  "x+1 timed_out; final x=; x=1", none            => false
+  "x+1 timed_out; final x=; x=1", op(2)           => true
+  "x+1 timed_out; final x=; x=", op(2)            => false
+  "x+1 timed_out; final x=; final x=1", op(2)     => false
+  "x+1 timed_out; final x=; x=1 timed_out", op(2) => false
+  "x+1 aborted; final x=; x=1", op(2)             => false
+  "x+1 timed_out; final x=", op(2)                => false
+}

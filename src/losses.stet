@@ -1,0 +1,57 @@
+// Finds the appends that final reads lack.
+
+import ./anomaly { Evidence }
+import ./by_key { KeyOps }
+import ./commits { Commits }
+import ./history { OpId }
+import ./marks { Marks }
+
+// An append that every final read has to have. If it timed out, `seen_by` is a read that says why.
+type Owed { append: OpId, seen_by: OpId? = none }
+
+// Adds evidence to `found` once for each transaction that lost anything. A read counts here even if
+// it's flawed.
+pub fn find(keys: [KeyOps], commits: Commits, marks: Marks, edit found: List<Evidence>) {
+  var losses = Map<Size, Evidence>()
+  for ops in keys {
+    final_reads = ops.reads.filter(read => marks.is_final(read.id.transaction))
+    if final_reads.is_empty() { continue }
+    owed = owed_values(ops, commits, marks)
+
+    // Each value is either lost now or in this read's list, so the time is linear in the lists.
+    var not_yet_lost = owed.keys()
+    for read in final_reads {
+      values = Set.of(read.list)
+      for value in not_yet_lost.filter(each => not values.has(each)) {
+        Owed { append, seen_by } = owed[value]
+        _ = losses.get_or_insert(append.transaction, :lost(read.id, append, seen_by))
+      }
+
+      not_yet_lost.retain(value => values.has(value))
+    }
+  }
+
+  found.append(losses.values())
+}
+
+fn owed_values(ops: KeyOps, commits: Commits, marks: Marks) -> Map<Int, Owed> {
+  var owed = Map<Int, Owed>()
+  for append in ops.appends {
+    if marks.is_acknowledged(append.id.transaction) {
+      owed[append.value] = Owed { append: append.id }
+    }
+  }
+
+  for read in ops.reads {
+    if not marks.is_before_finals(read.id.transaction) { continue }
+    for value in read.list {
+      if owed.has(value) { continue }
+      append = ops.appends[ops.index_of(value) else continue].id
+      if not commits.has_aborted(append.transaction) {
+        owed[value] = Owed { append, seen_by: read.id }
+      }
+    }
+  }
+
+  owed
+}

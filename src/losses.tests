@@ -1,0 +1,51 @@
+import ./anomaly { Level }
+import ./notation { op, report_of }
+
+test "a transaction is named once, however much it lost and however many final reads show it" {
+  expect report_of("x+1 y+2; final x=; final y=; final x=", each(Level.all))
+    == [Evidence.lost(op(1), op(0), none)]
+}
+
+test "nothing is lost without the mark, or unless both ends were acknowledged" {
+  text = each(
+    "x+1 y+2; x=; y=",
+    "x+1 y+2 timed_out; final x=; final y=",
+    "x+1 y+2 aborted; final x=; final y=",
+    "x+1 y+2; final x= timed_out; final y= timed_out",
+    "x+1 y+2; final x= aborted",
+  )
+
+  expect report_of(text, each(Level.all)).is_empty()
+}
+
+test "a timed-out append is owed once a transaction that isn't final has read it" {
+  level = each(Level.all)
+  expect report_of("x+1 timed_out; x=1; final x=", level) == [Evidence.lost(op(2), op(0), op(1))]
+  expect report_of("x+1 timed_out; final x=1; final x=", level).is_empty()
+  expect report_of("x+1 timed_out; final x=1; x=1; final x=", level)
+    == [Evidence.lost(op(3), op(0), op(2))]
+}
+
+test "nor is it owed for a timed-out reader's sake, even one that committed" {
+  expect report_of("x+1 timed_out; x=1 y+2 timed_out; y=2; final x=", each(Level.all)).is_empty()
+}
+
+test "an aborted append that was read isn't lost" {
+  expect report_of("x+1 aborted; x=1; final x=", each(Level.all))
+    == [Evidence.bad_read(op(1), :aborted(op(0)))]
+}
+
+test "a final read that disagrees with another still shows a loss" {
+  expect report_of("x+1; x=1; x+2; final x=2", each(Level.all))
+    == [Evidence.lost(op(3), op(0), none), :disagreement(op(3), op(2), op(1), op(0))]
+}
+
+test "so does one that's flawed, though its list is as long as it should be" {
+  expect report_of("x+1; x+2; final x=2,2", each(Level.all))
+    == [Evidence.lost(op(2), op(0), none), :bad_read(op(2), :duplicate(2))]
+}
+
+test "each final read may show other losses" {
+  expect report_of("x+1; x+2; x+3; final x=1,2,3; final x=1,2; final x=1", each(Level.all))
+    == [Evidence.lost(op(5), op(1), none), :lost(op(4), op(2), none)]
+}

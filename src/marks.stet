@@ -1,0 +1,33 @@
+// Which transactions follow which, as far as their marks hold the store to it.
+
+import ./commits { Commits }
+import ./history { History, Mark }
+
+// `mark` is none unless the transaction is known to have committed.
+type Standing { mark: Mark?, is_acknowledged: Bool }
+
+pub type Marks { standings: List<Standing> }
+
+// Returns none if no mark counts, so that an unmarked history costs no more.
+pub fn marks_in<K: Key + Copy + Owned>(history: History<K>, commits: Commits) -> Marks? {
+  standings = List.filled_by(history.transactions.size, number => Standing {
+    mark: if commits.has(number) { history.mark(number) } else { none },
+    is_acknowledged: history.outcome(number) == :committed,
+  })
+
+  if standings.any(each => each.mark is not none) { Marks { standings } } else { none }
+}
+
+pub fn Marks.is_acknowledged(self, transaction: Size) -> Bool {
+  @standings[transaction].is_acknowledged
+}
+
+// A final transaction doesn't append, so it's only known to have committed if it was acknowledged.
+pub fn Marks.is_final(self, transaction: Size) -> Bool {
+  @standings[transaction].mark is some(:final)
+}
+
+// Whether the final transactions follow this one.
+pub fn Marks.is_before_finals(self, transaction: Size) -> Bool {
+  @is_acknowledged(transaction) and not @is_final(transaction)
+}
