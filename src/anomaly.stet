@@ -28,6 +28,8 @@ pub table Kind              | level: Level {
   time_travel               | :strict_serializable
   // The rest need marks.
   lost_append               | :read_committed
+  missed_own_commit         | :read_committed
+  non_monotonic_read        | :read_committed
 }
 
 pub data Anomaly { kind: Kind, witness: Witness }
@@ -50,6 +52,10 @@ pub type Evidence =
   // A final read lacks an append. Either that was acknowledged, or it timed out and `seen_by` has
   // it, which is a read by an acknowledged transaction that isn't final.
   | lost(read: OpId, append: OpId, seen_by: OpId?)
+  // A client's read lacks an append by a turn that it follows.
+  | missed_commit(read: OpId, append: OpId)
+  // A client's read lacks an append that `earlier` has, which is a read by a turn that it follows.
+  | went_back(read: OpId, append: OpId, earlier: OpId)
 
 // What's wrong with a read's list. Each OpId is an append to the key that was read.
 pub type Flaw =
@@ -111,7 +117,7 @@ pub fn Dependency.reader(self) -> Size? {
 // The transactions that have to have committed for this evidence to count. One may be listed twice.
 pub fn Evidence.transactions(self) -> List<Size> {
   match self {
-    :bad_read(read, _) => [read.transaction]
+    :bad_read(read, _) | :missed_commit(read, _) | :went_back(read, _, _) => [read.transaction]
     :disagreement(read, _, other_read, _) => [read.transaction, other_read.transaction]
     :cycle(cycle) => cycle.map(step => step.source()) + cycle.filter_map(step => step.reader())
     :lost(read, append, _) => [append.transaction, read.transaction]
@@ -125,6 +131,8 @@ pub fn Evidence.kind(self) -> Kind {
     :disagreement(_, _, _, _) => :incompatible_order
     :cycle(cycle) => kind_of_cycle(cycle)
     :lost(_, _, _) => :lost_append
+    :missed_commit(_, _) => :missed_own_commit
+    :went_back(_, _, _) => :non_monotonic_read
   }
 }
 

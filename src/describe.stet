@@ -24,7 +24,16 @@ pub fn describe<K: Key + Copy + Owned + Shown>(history: History<K>, anomaly: Ano
     }
     :lost(read, append, seen_by) => {
       if seen_by is some(earlier) { lines.push(sighting_text(history, earlier, append)) }
-      lines.push("{follows_text((seen_by else append).transaction, read.transaction)}.")
+      lines.push("{follows_text(history, (seen_by else append).transaction, read.transaction)}.")
+      lines.push("{miss_text(history, read, append)}.")
+    }
+    :missed_commit(read, append) => {
+      lines.push("{follows_text(history, append.transaction, read.transaction)}.")
+      lines.push("{miss_text(history, read, append)}.")
+    }
+    :went_back(read, append, earlier) => {
+      lines.push("{reason_text(history, :saw(earlier, append))}.")
+      lines.push("{follows_text(history, earlier.transaction, read.transaction)}.")
       lines.push("{miss_text(history, read, append)}.")
     }
   }
@@ -46,8 +55,12 @@ fn sighting_text<K: Key + Copy + Owned + Shown>(
   "T{append.transaction} timed out, but it committed: {reason_text(history, :saw(read, append))}."
 }
 
-fn follows_text(earlier: Size, later: Size) -> Text {
-  "T{earlier} was acknowledged, and T{later} is final"
+fn follows_text<K: Key + Copy + Owned>(history: History<K>, earlier: Size, later: Size) -> Text {
+  match (history.mark(earlier), history.mark(later)) {
+    (_, some(:final)) => "T{earlier} was acknowledged, and T{later} is final"
+    (some(:turn(client, lower)), some(:turn(_, turn))) => "T{earlier} was acknowledged as client {client}'s turn {lower}, and T{later} is its turn {turn}"
+    else => panic("a verified witness cites marks here")
+  }
 }
 
 fn flaw_text<K: Key + Copy + Owned + Shown>(history: History<K>, read: OpId, flaw: Flaw) -> Text {

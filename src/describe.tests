@@ -89,3 +89,18 @@ test "a loss says why the append was owed" {
       T2 read x as [], which lacks T0's 1.
     """
 }
+
+test "a client's read is explained by its turns" {
+  expect described("7#5 x= y+2 timed_out; 7#1 x+1; y=2") == """
+    missed own commit, which read committed forbids:
+      T1 was acknowledged as client 7's turn 1, and T0 is its turn 5.
+      T0 read x as [], which lacks T1's 1.
+      T0 timed out, but it committed: T2 read y as [2], which has T0's 2.
+    """
+  expect described("x+1; 7#3 x=1; 7#4 x=") == """
+    non monotonic read, which read committed forbids:
+      T1 read x as [1], which has T0's 1.
+      T1 was acknowledged as client 7's turn 3, and T2 is its turn 4.
+      T2 read x as [], which lacks T0's 1.
+    """
+}

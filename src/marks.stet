@@ -31,3 +31,10 @@ pub fn Marks.is_final(self, transaction: Size) -> Bool {
 pub fn Marks.is_before_finals(self, transaction: Size) -> Bool {
   @is_acknowledged(transaction) and not @is_final(transaction)
 }
+
+pub data Turn { client: Int, number: Int, transaction: Size }
+
+pub fn Marks.turn_of(self, transaction: Size) -> Turn? {
+  some(:turn(client, number)) = @standings[transaction].mark else return none
+  Turn { client, number, transaction }
+}

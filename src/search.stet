@@ -2,6 +2,7 @@
 
 import ./anomaly { Anomaly, Evidence, Level }
 import ./by_key
+import ./clients
 import ./commits { Commits }
 import ./cycles
 import ./history { History }
@@ -30,7 +31,11 @@ pub fn find_anomalies<K: Key + Copy + Owned>(
     for cycle in cycles.find(precedence, links, level) { found.push(:cycle(cycle)) }
   }
 
-  if marks_in(history, commits) is some(marks) { losses.find(keys, commits, marks, edit found) }
+  if marks_in(history, commits) is some(marks) {
+    losses.find(keys, commits, marks, edit found)
+    for key, ops in keys { clients.find(history, ops, orders[key], marks, edit found) }
+  }
+
   found.sort_by(evidence => (Int(evidence.kind().level), evidence.transactions()[0]))
   found.map(evidence => Anomaly { kind: evidence.kind(), witness: commits.witness(evidence) })
 }

@@ -30,7 +30,24 @@ pub fn verify<K: Key + Copy + Owned>(history: History<K>, anomaly: Anomaly) -> B
       and shows_order(history, other_read, other_append, append)
     :cycle(cycle) => is_cycle(history, witness, cycle)
     :lost(read, append, seen_by) => is_lost(history, read, append, seen_by)
+    :missed_commit(read, append) =>
+      is_later_turn(history, witness, read, append) and misses(history, read, append)
+    :went_back(read, append, earlier) => is_later_turn(history, witness, read, earlier)
+      and sees(history, earlier, append)
+      and misses(history, read, append)
   }
+}
+
+// Whether a read is by a client's turn that committed, and that follows an operation's.
+fn is_later_turn<K: Key + Copy + Owned>(
+  history: History<K>,
+  witness: Witness,
+  read: OpId,
+  earlier: OpId,
+) -> Bool {
+  history.mark(read.transaction) is some(:turn(_, _))
+    and surely_committed(history, witness, read.transaction)
+    and follows(history, read.transaction, earlier.transaction)
 }
 
 fn is_lost<K: Key + Copy + Owned>(

@@ -118,3 +118,30 @@ test shows_loss {
   "x+1 aborted; final x=; x=1", op(2)             => false
   "x+1 timed_out; final x=", op(2)                => false
 }
+
+fn shows_missed_commit(text: Str) -> Bool { accepts(text, :missed_commit(op(0), op(2))) }
+
+test shows_missed_commit {
+  "1#5 x=; 1#2 y+2 aborted; 1#1 x+1; x=1"           => true
+  "1#5 x=; 1#2 y+2 aborted; 1#1 x+1 timed_out; x=1" => false
+  "2#5 x=; 1#2 y+2 aborted; 1#1 x+1; x=1"           => false
+  "1#5 x=; ; 1#6 x+1"                               => false
+  "1#5 x=; ; x+1"                                   => false
+  "1#5 x=1; ; 1#1 x+1"                              => false
+  "1#5 x= timed_out; ; 1#1 x+1"                     => false
+  "final x=; ; 1#1 x+1"                             => false
+}
+
+fn shows_going_back(text: Str) -> Bool { accepts(text, :went_back(op(2), op(0), op(1))) }
+
+test shows_going_back {
+  "x+1; 1#1 x=1; 1#2 x="           => true
+  "x+1; 1#2 x=1; 1#1 x="           => false
+  "x+1; 2#1 x=1; 1#2 x="           => false
+  "x+1; 1#1 x=; 1#2 x="            => false
+  "x+1; 1#1 x=1; 1#2 x=1"          => false
+  "x+1; 1#1 x=1; 1#2 y="           => false
+  "x+1; 1#1 x=1 timed_out; 1#2 x=" => false
+  "x+1; 1#1 x=1; 1#2 x= aborted"   => false
+  "x+1; 1#1 x=1; final x="         => false
+}
