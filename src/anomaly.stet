@@ -30,6 +30,10 @@ pub table Kind              | level: Level {
   lost_append               | :read_committed
   missed_own_commit         | :read_committed
   non_monotonic_read        | :read_committed
+  causal_cycle              | :read_committed
+  stale_snapshot            | :snapshot_isolation
+  causal_write_skew         | :serializable
+  causal_real_time_cycle    | :strict_serializable
 }
 
 pub data Anomaly { kind: Kind, witness: Witness }
@@ -88,12 +92,14 @@ pub type Dependency =
   | overwrote(read: OpId, append: OpId, own: OpId)
   // The source's commit was acknowledged before the target began.
   | finished_before(source: Size, target: Size)
+  // The source was acknowledged, and the marks say that the target follows it.
+  | followed_by(source: Size, target: Size)
 
 pub fn Dependency.source(self) -> Size {
   match self {
     :saw(_, op) | :appended_before(_, op, _) | :missed(op, _) | :overwrote(op, _, _) =>
       op.transaction
-    :finished_before(source, _) => source
+    :finished_before(source, _) | :followed_by(source, _) => source
   }
 }
 
@@ -101,7 +107,7 @@ pub fn Dependency.target(self) -> Size {
   match self {
     :saw(op, _) | :appended_before(_, _, op) | :missed(_, op) | :overwrote(_, op, _) =>
       op.transaction
-    :finished_before(_, target) => target
+    :finished_before(_, target) | :followed_by(_, target) => target
   }
 }
 
@@ -110,7 +116,7 @@ pub fn Dependency.reader(self) -> Size? {
   match self {
     :saw(op, _) | :appended_before(op, _, _) | :missed(op, _) | :overwrote(op, _, _) =>
       op.transaction
-    :finished_before(_, _) => none
+    :finished_before(_, _) | :followed_by(_, _) => none
   }
 }
 
@@ -148,6 +154,19 @@ table kind_of_flaw(flaw: Flaw) -> Kind {
 }
 
 pub fn kind_of_cycle(cycle: [Dependency]) -> Kind {
+  kind = kind_of_shape(cycle)
+  if cycle.any(step => step is :followed_by(_, _)) { marked_kind_at(kind.level) } else { kind }
+}
+
+table marked_kind_at(level: Level) -> Kind {
+  :read_committed      => :causal_cycle
+  :snapshot_isolation  => :stale_snapshot
+  :serializable        => :causal_write_skew
+  :strict_serializable => :causal_real_time_cycle
+}
+
+// Every level keeps a step that rests on marks, so only the other steps count here.
+fn kind_of_shape(cycle: [Dependency]) -> Kind {
   misses = cycle.count(step => step is :missed(_, _))
   has_overwrite = cycle.any(step => step is :overwrote(_, _, _))
   if cycle.any(step => step is :finished_before(_, _)) {

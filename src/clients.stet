@@ -14,22 +14,24 @@ type Visit { turn: Turn, deed: Deed }
 // order, so one that has these two has all the rest.
 type Past { last_rank: Size? = none, furthest: View? = none }
 
-// Adds evidence to `found` once for each such read of one key. `order` has left out the reads that
-// are flawed or disagree.
+// Adds evidence to `found` once for each such read of one key, and returns those reads. `order` has
+// left out the ones that are flawed or disagree.
 pub fn find<K: Key + Copy + Owned>(
   history: History<K>,
   ops: KeyOps,
   order: Order,
   marks: Marks,
   edit found: List<Evidence>,
-) {
+) -> Set<OpId> {
+  var at_fault = Set<OpId>()
   visits = visits_to(order, marks)
   for by_client in visits.chunks_by(visit => visit.turn.client) {
     var past = Past {}
     for in_turn in by_client.chunks_by(visit => visit.turn.number) {
       for visit in in_turn {
         :read(view) = visit.deed else continue
-        if find_fault(history, ops, order, past, view) is some(evidence) { found.push(evidence) }
+        found.push(find_fault(history, ops, order, past, view) else continue)
+        at_fault.add(view.read)
       }
 
       for visit in in_turn {
@@ -37,6 +39,8 @@ pub fn find<K: Key + Copy + Owned>(
       }
     }
   }
+
+  at_fault
 }
 
 // They're sorted by client, and then by turn.

@@ -11,14 +11,20 @@ const searches_per_tangle = 32
 
 // A tangle is a strongly connected component, which can hold exponentially many cycles. This
 // returns, for each tangle, the shortest cycle that was found of each kind that belongs to this
-// level. A cycle that a weaker level forbids is left to the search of that level's graph.
-pub fn find(precedence: Precedence, links: Links, level: Level) -> List<List<Dependency>> {
+// level. A cycle that a weaker level forbids is left to the search of that level's graph. If
+// `unmarked` is given, so is a cycle that those links forbid, since it doesn't need the marks.
+pub fn find(
+  precedence: Precedence,
+  links: Links,
+  level: Level,
+  unmarked: read Links? = none,
+) -> List<List<Dependency>> {
   components = precedence.graph.strongly_connected_components()
   var found = List<List<Dependency>>()
   for component in 0..components.count {
     if components.members(component).size == 1 { continue }
     rings = rings_in(precedence, components, component)
-    found.append(shortest_of_each_kind(rings, links, level).values())
+    found.append(shortest_of_each_kind(rings, links, level, unmarked).values())
   }
 
   found
@@ -28,9 +34,12 @@ fn shortest_of_each_kind(
   rings: [List<Size>],
   links: Links,
   level: Level,
+  unmarked: read Links?,
 ) -> Map<Kind, List<Dependency>> {
   claim every ring in rings {
-    if witness_for(ring, links) returns cycle { is_matched(cycle, result, level) }
+    if witness_for(ring, links) returns cycle and is_sought(cycle, level, unmarked) returns sought {
+      not sought or is_matched(cycle, result)
+    }
   }
 
   claim every kind, cycle in result { kind_of_cycle(cycle) == kind and kind.level == level }
@@ -38,24 +47,34 @@ fn shortest_of_each_kind(
   var shortest = Map<Kind, List<Dependency>>()
   for at, ring in rings {
     invariant every done in rings[..at] {
-      if witness_for(done, links) returns cycle { is_matched(cycle, shortest, level) }
+      if witness_for(done, links) returns cycle
+          and is_sought(cycle, level, unmarked) returns sought {
+        not sought or is_matched(cycle, shortest)
+      }
     }
 
     invariant every kind, cycle in shortest { kind_of_cycle(cycle) == kind and kind.level == level }
 
     cycle = witness_for(ring, links)
+    if not is_sought(cycle, level, unmarked) { continue }
     kind = kind_of_cycle(cycle)
-    if kind.level != level { continue }
     if shortest.get(kind) is not some(best) or cycle.size < best.size { shortest[kind] = cycle }
   }
 
   shortest
 }
 
-// Whether a cycle belongs to another level, or one of its kind was kept that's no longer than it.
-spec fn is_matched(cycle: [Dependency], kept: Map<Kind, List<Dependency>>, level: Level) -> Bool {
-  kind = kind_of_cycle(cycle)
-  kind.level != level or (kept.get(kind) is some(best) and best.size <= cycle.size)
+fn is_sought(cycle: [Dependency], level: Level, unmarked: read Links?) -> Bool {
+  claim if result { kind_of_cycle(cycle).level == level }
+  claim if unmarked is none { result == (kind_of_cycle(cycle).level == level) }
+
+  kind_of_cycle(cycle).level == level
+    and not (unmarked is some(links) and links.forbids_ring(cycle, level))
+}
+
+// Whether a cycle of this one's kind was kept that's no longer than it.
+spec fn is_matched(cycle: [Dependency], kept: Map<Kind, List<Dependency>>) -> Bool {
+  kept.get(kind_of_cycle(cycle)) is some(best) and best.size <= cycle.size
 }
 
 fn witness_for(ring: [Size], links: Links) -> List<Dependency> {

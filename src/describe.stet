@@ -104,6 +104,7 @@ fn reason_text<K: Key + Copy + Owned + Shown>(history: History<K>, dependency: D
       finished = span_of(history, source).finished
       "T{source} finished at {finished}, and T{target} began at {span_of(history, target).started}"
     }
+    :followed_by(source, target) => follows_text(history, source, target)
   }
 }
 

@@ -104,3 +104,18 @@ test "a client's read is explained by its turns" {
       T2 read x as [], which lacks T0's 1.
     """
 }
+
+test "a cycle's step names the marks that it rests on" {
+  expect described("7#1 x+1; 7#2 x+2; x=2,1") == """
+    causal cycle, which read committed forbids:
+      T0 precedes T1: T0 was acknowledged as client 7's turn 1, and T1 is its turn 2.
+      T1 precedes T0: T2 read x as [2, 1], so T1's 2 came before T0's 1.
+    """
+  expect described("x+1 y+2 timed_out; x=1; final y=") == """
+    stale snapshot, which snapshot isolation forbids:
+      T0 precedes T1: T1 read x as [1], which has T0's 1.
+      T1 precedes T2: T1 was acknowledged, and T2 is final.
+      T2 precedes T0: T2 read y as [], which lacks T0's 2.
+      T0 timed out, but it committed: T1 read x as [1], which has T0's 1.
+    """
+}

@@ -1,6 +1,7 @@
 // Finds the evidence that one given transaction has to precede another.
 
-import ./anomaly { Dependency }
+import ./anomaly { Dependency, Level, kind_of_cycle }
+import ./marks { Marks }
 import ./order { Order, View }
 import ./timeline { Times }
 
@@ -9,9 +10,9 @@ import ./timeline { Times }
 type Access { key: Size, rank: Size? = none, least: View? = none, most: View? = none }
 
 // Each transaction's accesses are sorted by key.
-pub type Links { times: [Times], orders: [Order], accesses: List<List<Access>> }
+pub type Links { times: [Times], orders: [Order], marks: read Marks?, accesses: List<List<Access>> }
 
-pub fn Links.new(times: [Times], orders: [Order]) -> Links {
+pub fn Links.new(times: [Times], orders: [Order], marks: read Marks? = none) -> Links {
   var accesses = List.filled(times.size, List<Access>())
   for key, order in orders {
     for rank, append in order.writers {
@@ -25,7 +26,7 @@ pub fn Links.new(times: [Times], orders: [Order]) -> Links {
     }
   }
 
-  Links { times, orders, accesses }
+  Links { times, orders, marks, accesses }
 }
 
 fn access_to(edit accesses: List<Access>, key: Size) -> edit Access {
@@ -37,12 +38,22 @@ fn access_to(edit accesses: List<Access>, key: Size) -> edit Access {
 pub fn Links.between(self, source: Size, target: Size) -> Dependency? {
   if source == target { return none }
   fewer = if @accesses[source].size <= @accesses[target].size { source } else { target }
-  found = @accesses[fewer].filter_map(access => {
+  var found = @accesses[fewer].filter_map(access => {
     on_key(@orders[access.key], try @access(source, access.key), try @access(target, access.key))
   })
 
+  if @marks is some(marks) and marks.follows(target, source) {
+    found.push(:followed_by(source, target))
+  }
+
   if found.min_by(weakness) is some(dependency) { return dependency }
   if @times[source].precedes(@times[target]) { :finished_before(source, target) } else { none }
+}
+
+// Whether these links join a cycle's transactions, in its order, in a way that a level forbids.
+pub fn Links.forbids_ring(self, cycle: [Dependency], level: Level) -> Bool {
+  steps = cycle.filter_map(step => @between(step.source(), step.target()))
+  steps.size == cycle.size and level.is_at_least(kind_of_cycle(steps).level)
 }
 
 fn Links.access(self, transaction: Size, key: Size) -> read Access? {
@@ -75,7 +86,8 @@ fn on_key(order: Order, source: Access, target: Access) -> Dependency? {
 table weakness(dependency: Dependency) -> Int {
   :appended_before(_, _, _) => 0
   :saw(_, _)                => 1
-  :overwrote(_, _, _)       => 2
-  :missed(_, _)             => 3
-  :finished_before(_, _)    => 4
+  :followed_by(_, _)        => 2
+  :overwrote(_, _, _)       => 3
+  :missed(_, _)             => 4
+  :finished_before(_, _)    => 5
 }

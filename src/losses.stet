@@ -9,10 +9,15 @@ import ./marks { Marks }
 // An append that every final read has to have. If it timed out, `seen_by` is a read that says why.
 type Owed { append: OpId, seen_by: OpId? = none }
 
-// Adds evidence to `found` once for each transaction that lost anything. A read counts here even if
-// it's flawed.
-pub fn find(keys: [KeyOps], commits: Commits, marks: Marks, edit found: List<Evidence>) {
-  var losses = Map<Size, Evidence>()
+// Adds evidence to `found` once for each transaction that lost anything, and returns every read
+// that shows a loss, whether or not it's cited. A read counts here even if it's flawed.
+pub fn find(
+  keys: [KeyOps],
+  commits: Commits,
+  marks: Marks,
+  edit found: List<Evidence>,
+) -> Set<OpId> {
+  var losses = Map<Size, Evidence>(), at_fault = Set<OpId>()
   for ops in keys {
     final_reads = ops.reads.filter(read => marks.is_final(read.id.transaction))
     if final_reads.is_empty() { continue }
@@ -22,6 +27,7 @@ pub fn find(keys: [KeyOps], commits: Commits, marks: Marks, edit found: List<Evi
     var not_yet_lost = owed.keys()
     for read in final_reads {
       values = Set.of(read.list)
+      if values.count(value => owed.has(value)) < owed.size { at_fault.add(read.id) }
       for value in not_yet_lost.filter(each => not values.has(each)) {
         Owed { append, seen_by } = owed[value]
         _ = losses.get_or_insert(append.transaction, :lost(read.id, append, seen_by))
@@ -32,6 +38,7 @@ pub fn find(keys: [KeyOps], commits: Commits, marks: Marks, edit found: List<Evi
   }
 
   found.append(losses.values())
+  at_fault
 }
 
 fn owed_values(ops: KeyOps, commits: Commits, marks: Marks) -> Map<Int, Owed> {

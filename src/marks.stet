@@ -38,3 +38,19 @@ pub fn Marks.turn_of(self, transaction: Size) -> Turn? {
   some(:turn(client, number)) = @standings[transaction].mark else return none
   Turn { client, number, transaction }
 }
+
+// The turns that are known to have committed, sorted by client and then by turn.
+pub fn Marks.turns(self) -> List<Turn> {
+  var turns = List<Size>.filled_by(@standings.size, at => at).filter_map(at => @turn_of(at))
+  turns.sort_by(turn => (turn.client, turn.number))
+  turns
+}
+
+pub fn Marks.follows(self, later: Size, earlier: Size) -> Bool {
+  if @is_final(later) { return @is_before_finals(earlier) }
+  @is_acknowledged(earlier)
+    and @turn_of(earlier) is some(first)
+    and @turn_of(later) is some(second)
+    and first.client == second.client
+    and first.number < second.number
+}

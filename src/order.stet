@@ -24,6 +24,12 @@ pub fn Order.known(self) -> Size { @longest?.seen else 0 }
 // The transaction at a position in `writers`.
 pub fn Order.writer(self, rank: Size) -> Size { @writers[rank].transaction }
 
+// The order that the other reads show by themselves.
+pub fn Order.without(self, reads: Set<OpId>) -> Order {
+  views = @views.filter(view => not reads.has(view.read))
+  Order { writers: @writers, longest: views.max_by(view => view.seen), views }
+}
+
 // A read that fits no order is left out of the result, and the evidence against it goes in `found`.
 pub fn recover(ops: KeyOps, commits: Commits, edit found: List<Evidence>) -> Order {
   reads = flawless_reads(ops, commits, edit found)

@@ -5,6 +5,7 @@
 
 import graph { Graph }
 import ./anomaly { Level }
+import ./marks { Marks }
 import ./order { Order }
 import ./timeline { Times }
 
@@ -20,7 +21,12 @@ pub fn Precedence.transaction_at(self, node: Size) -> Size? {
 
 type Builder { level: Level, first_snapshot: Size, node_count: Size, edges: List<(Int, Int)> = [] }
 
-pub fn Precedence.new(times: [Times], orders: [Order], level: Level) -> Precedence {
+pub fn Precedence.new(
+  times: [Times],
+  orders: [Order],
+  level: Level,
+  marks: read Marks? = none,
+) -> Precedence {
   transaction_count = times.size
   first_snapshot = if level is :snapshot_isolation { transaction_count } else { 0 }
   first_relay = first_snapshot + transaction_count
@@ -32,6 +38,11 @@ pub fn Precedence.new(times: [Times], orders: [Order], level: Level) -> Preceden
   for order in orders {
     builder.add_flows(order)
     if level.is_at_least(:snapshot_isolation) { builder.add_misses(order) }
+  }
+
+  if marks is some(given) {
+    builder.add_turns(given)
+    builder.add_finals(given, transaction_count)
   }
 
   if level is :strict_serializable { builder.add_real_time(times) }
@@ -93,6 +104,27 @@ fn Builder.add_misses(edit self, order: Order) {
       first_overwriter = reader
       for writer in unread { @add_before(reader, writer) }
     }
+  }
+}
+
+// A turn follows its client's last acknowledged one, and so all those before that.
+fn Builder.add_turns(edit self, marks: Marks) {
+  turns = marks.turns()
+  for by_client in turns.chunks_by(turn => turn.client) {
+    var last: Size? = none
+    for turn in by_client {
+      if last is some(earlier) { @add_before(earlier, turn.transaction) }
+      if marks.is_acknowledged(turn.transaction) { last = turn.transaction }
+    }
+  }
+}
+
+// One relay joins the final transactions to all that they follow.
+fn Builder.add_finals(edit self, marks: Marks, transaction_count: Size) {
+  relay = @new_relay()
+  for transaction in 0..transaction_count {
+    if marks.is_before_finals(transaction) { @edges.push((transaction, relay)) }
+    if marks.is_final(transaction) { @edges.push((relay, @snapshot(transaction))) }
   }
 }
 

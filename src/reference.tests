@@ -5,7 +5,7 @@ import ./anomaly { Level }
 import ./history { History, Op, OpId, Transaction }
 
 // Why one transaction has to precede another, from the strongest reason to the weakest.
-pub type Bond = appended_before | saw | overwrote | missed | finished_before
+pub type Bond = appended_before | saw | followed_by | overwrote | missed | finished_before
 
 pub data Reference {
   transaction_count: Size,

@@ -1,15 +1,15 @@
 // Looks for anomalies. Nothing here is trusted: each witness is verified before it's reported.
 
 import ./anomaly { Anomaly, Evidence, Level }
-import ./by_key
+import ./by_key { KeyOps }
 import ./clients
 import ./commits { Commits }
 import ./cycles
 import ./history { History }
 import ./links { Links }
 import ./losses
-import ./marks { marks_in }
-import ./order
+import ./marks { Marks, marks_in }
+import ./order { Order }
 import ./precedence { Precedence }
 import ./timeline { times_in }
 
@@ -25,17 +25,42 @@ pub fn find_anomalies<K: Key + Copy + Owned>(
   orders = keys.map(ops => order.recover(ops, commits, edit found))
   times = times_in(history, commits)
   links = Links.new(times, orders)
-  for level in Level.all {
-    if not strongest.is_at_least(level) { break }
+  levels = Level.all.filter(level => strongest.is_at_least(level))
+  for level in levels {
     precedence = Precedence.new(times, orders, level)
     for cycle in cycles.find(precedence, links, level) { found.push(:cycle(cycle)) }
   }
 
+  // The marks get a search of their own, so that they can't change what's found without them.
   if marks_in(history, commits) is some(marks) {
-    losses.find(keys, commits, marks, edit found)
-    for key, ops in keys { clients.find(history, ops, orders[key], marks, edit found) }
+    trusted = judge_reads(history, keys, orders, commits, marks, edit found)
+    marked_links = Links.new(times, trusted, marks)
+    for level in levels {
+      precedence = Precedence.new(times, trusted, level, marks)
+      for cycle in cycles.find(precedence, marked_links, level, unmarked: links) {
+        found.push(:cycle(cycle))
+      }
+    }
   }
 
   found.sort_by(evidence => (Int(evidence.kind().level), evidence.transactions()[0]))
   found.map(evidence => Anomaly { kind: evidence.kind(), witness: commits.witness(evidence) })
+}
+
+// Holds each read to its transaction's mark. Returns the orders without the reads that are at
+// fault, whose evidence goes in `found`.
+fn judge_reads<K: Key + Copy + Owned>(
+  history: History<K>,
+  keys: [KeyOps],
+  orders: [Order],
+  commits: Commits,
+  marks: Marks,
+  edit found: List<Evidence>,
+) -> List<Order> {
+  var at_fault = losses.find(keys, commits, marks, edit found)
+  for key, ops in keys {
+    at_fault.add_all(clients.find(history, ops, orders[key], marks, edit found))
+  }
+
+  orders.map(each => each.without(at_fault))
 }

@@ -80,6 +80,7 @@ test "every tangle gives a witness, and at most one of each kind" (seed: u64) {
 table bond_of(dependency: Dependency) -> Bond {
   :appended_before(_, _, _) => :appended_before
   :saw(_, _)                => :saw
+  :followed_by(_, _)        => :followed_by
   :overwrote(_, _, _)       => :overwrote
   :missed(_, _)             => :missed
   :finished_before(_, _)    => :finished_before

@@ -163,6 +163,7 @@ fn is_shown<K: Key + Copy + Owned>(history: History<K>, dependency: Dependency) 
       and own.transaction == read.transaction
       and value_for(history, read, own) is not none
     :finished_before(source, target) => finished_before(history, source, target)
+    :followed_by(source, target) => follows(history, target, source)
   }
 }
 

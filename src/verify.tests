@@ -145,3 +145,15 @@ test shows_going_back {
   "x+1; 1#1 x=1; 1#2 x= aborted"   => false
   "x+1; 1#1 x=1; final x="         => false
 }
+
+test "a step of a cycle only follows by marks that say so" {
+  cycle = Evidence.cycle([:followed_by(0, 1), :appended_before(op(2), op(1), op(0))])
+  expect accepts("1#1 x+1; 1#2 x+2; x=2,1", cycle)
+  (first, second) = each(("1#2", "1#1"), ("1#1", "2#2"), ("1#1", ""), ("", "1#2"), ("", ""))
+  expect not accepts("{first} x+1; {second} x+2; x=2,1", cycle)
+  expect not accepts("1#1 x+1 timed_out; 1#2 x+2; x=2,1", cycle, [
+    Sighting { read: op(2), append: op(0) },
+  ])
+  expect not accepts("final; final", :cycle([:followed_by(0, 1), :followed_by(1, 0)]))
+  expect not accepts("; final", :cycle([:followed_by(7, 1), :followed_by(1, 7)]))
+}
