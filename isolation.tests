@@ -1,5 +1,5 @@
-import random
-import ./src/model { can_explain, random_history }
+import random { Rng }
+import ./src/model { Lists, applied, can_explain, list_in, random_history, recorded }
 import ./src/notation { history_of, op }
 
 // The names of what's found at the strongest level.
@@ -232,4 +232,75 @@ test "a refusal says what was wrong" {
   expect "{FinalAppend { step: 2 }}" == "step 2 appends, but a final transaction can only read"
   expect "{WrongListCount { reads: 2, lists: 1 }}"
     == "a transaction with 2 reads can't have returned 1 list"
+}
+
+test "a marked history is only accused if the model rejects it, and always if it ends with reads" (
+  seed: u64,
+) {
+  var rng = random.new(seed)
+  for round in 0..40 {
+    ends_with_reads = round % 2 == 0
+    history = random_history(edit rng, ends_with_reads, has_marks: true)
+    for level in Level.all {
+      is_clean = check(history, level).is_empty()
+      if ends_with_reads or not is_clean { expect is_clean == can_explain(history, level) }
+    }
+  }
+}
+
+// Runs a transaction by itself, and fills in its reads.
+fn run_alone(edit state: Lists, take transaction: Transaction<Text>) -> Transaction<Text> {
+  for edit step in transaction.ops {
+    if copy step is :read(key, _) { step = :read(key, list_in(state, key)) }
+    state = applied(state, [step])
+  }
+
+  transaction
+}
+
+// Three clients take turns, and then come the final reads. A transaction that timed out commits at
+// any later time, or never.
+fn serial_history(edit rng: Rng) -> History<Text> {
+  var state = Lists(), all = List<Transaction<Text>>(), in_doubt = List<Transaction<Text>>()
+  for now in 0..30 {
+    is_final = now >= 24
+    ops = List.filled_by(rng.between(1, 3), step => {
+      key = "k{rng.below(3)}"
+      if is_final or rng.chance(0.5) {
+        Op<Text>.read(key, [])
+      } else {
+        Op<Text>.append(key, 10 * now + step)
+      }
+    })
+
+    transaction = Transaction {
+      ops,
+      outcome: [Outcome.committed, :committed, :aborted, :timed_out][rng.below(4)],
+      span: Span { started: now, finished: now },
+      mark: if is_final { Mark.final } else { Mark.turn(rng.below(3), now) },
+    }
+
+    match transaction.outcome {
+      :committed => all.push(run_alone(edit state, transaction))
+      :aborted => all.push(transaction)
+      :timed_out => in_doubt.push(transaction)
+    }
+
+    if not in_doubt.is_empty() and rng.chance(0.2) {
+      all.push(run_alone(edit state, in_doubt.swap_remove(rng.below(in_doubt.size))))
+    }
+  }
+
+  all.append(in_doubt)
+  rng.shuffle(edit all)
+  recorded(all)
+}
+
+test "a serial history that respects its marks is clean, however late its timeouts commit" (
+  seed: u64,
+) {
+  var rng = random.new(seed)
+  for _ in 0..10 {
+    expect check(serial_history(edit rng), :strict_serializable).is_empty()
+  }
 }

@@ -147,6 +147,10 @@ pub fn random_history(
 
   if has_marks { add_marks(edit rng, edit all, clients: 2, disorder: 0.15) }
   rng.shuffle(edit all)
+  recorded(all)
+}
+
+pub fn recorded(all: [Transaction<Text>]) -> History<Text> {
   var history = History<Text>.new()
   for transaction in all {
     history.add(transaction) catch e { panic("{e}") }

@@ -4,6 +4,7 @@ import ./by_key
 import ./commits { Commits }
 import ./faulty_store { long_history }
 import ./history { History }
+import ./marks { marks_in }
 import ./model { random_history }
 import ./notation { history_of }
 import ./order { recover }
@@ -15,7 +16,7 @@ fn precedence_in(history: History<Text>, level: Level) -> Precedence {
   commits = Commits.new(history, keys)
   var found = List<Evidence>()
   orders = keys.map(ops => recover(ops, commits, edit found))
-  Precedence.new(times_in(history, commits), orders, level)
+  Precedence.new(times_in(history, commits), orders, level, marks_in(history, commits))
 }
 
 fn first_with_a_cycle(text: Str) -> Level? {
@@ -49,6 +50,29 @@ test "the graph has a path wherever one with an edge for every dependency does, 
   }
 }
 
+test "so it does with marks, when no read is at fault" (seed: u64, is_long: Bool) {
+  var rng = random.new(seed)
+  for _ in 0..if is_long { 2 } else { 20 } {
+    history = if is_long {
+      long_history(edit rng, 50, has_marks: true)
+    } else {
+      random_history(edit rng, false, has_marks: true)
+    }
+
+    reference = reference_for(history, uses_marks: true)
+    if reference.lost.size + reference.missing_commits.size + reference.going_back.size > 0 {
+      continue
+    }
+
+    for level in Level.all {
+      (built, full) = (precedence_in(history, level).graph, reference.graph_at(level))
+      for node in 0..full.node_count {
+        expect built.reached([node])[..full.node_count] == full.reached([node])
+      }
+    }
+  }
+}
+
 test "many readers that miss many writers don't need an edge for each pair" {
   reader = each("x=", "x= x+N")
   parts = List.filled_by(300, n => "x+{n}; " + reader.replace("N", "{n + 300}"))
@@ -59,4 +83,9 @@ test "many readers that miss many writers don't need an edge for each pair" {
 test "nor do many transactions that finish before many others begin" {
   history = history_of(List.filled(300, "1..2; 3..4").join(";"))
   expect precedence_in(history, :strict_serializable).graph.targets.size <= 3 * 600
+}
+
+test "nor do many turns of one client, and many final transactions" {
+  history = history_of(List.filled_by(300, n => "1#{n}; final").join(";"))
+  expect precedence_in(history, each(Level.all)).graph.targets.size <= 3 * 600
 }

@@ -3,6 +3,7 @@
 import graph { Graph }
 import ./anomaly { Level }
 import ./history { History, Op, OpId, Transaction }
+import ./model { follows }
 
 // Why one transaction has to precede another, from the strongest reason to the weakest.
 pub type Bond = appended_before | saw | followed_by | overwrote | missed | finished_before
@@ -12,6 +13,12 @@ pub data Reference {
   // The reads that are impossible by themselves, and those that disagree with their key's longest.
   flawed: List<OpId> = [],
   disagreeing: List<OpId> = [],
+  // The transactions that lost an append, and the final reads that show it.
+  lost: Set<Size> = Set(),
+  lacking_finals: Set<OpId> = Set(),
+  // The clients' reads that lack an earlier turn's append, or else something that one read.
+  missing_commits: List<OpId> = [],
+  going_back: List<OpId> = [],
   // The strongest bond from each source to each target, for every pair that has one.
   bonds: Map<(Size, Size), Bond> = Map(),
 }
@@ -19,7 +26,8 @@ pub data Reference {
 // A flawless read, and the other transactions whose appends it has, in its list's order.
 data Sight { read: OpId, key: Text, writers: List<Size>, length: Size }
 
-pub fn reference_for(history: History<Text>) -> Reference {
+// Without `uses_marks`, it's as if the history had none.
+pub fn reference_for(history: History<Text>, uses_marks: Bool = false) -> Reference {
   all = history.transactions
   writer_of = writers_in(all)
   known = known_commits(all, writer_of)
@@ -35,13 +43,24 @@ pub fn reference_for(history: History<Text>) -> Reference {
     }
   }
 
+  var sound = List<Sight>()
   for sight in sights {
     if agrees_with_longest(sight, sights) {
-      writers = known.filter(number => not appended(all[number].ops, sight.key).is_empty())
-      reference.add_bonds(sight, writers)
+      sound.push(sight)
     } else {
       reference.disagreeing.push(sight.read)
     }
+  }
+
+  if uses_marks {
+    reference.find_losses(all)
+    for sight in sound { reference.judge_turn(all, sight, sound) }
+  }
+
+  for sight in sound {
+    if reference.is_at_fault(sight.read) { continue }
+    writers = known.filter(number => not appended(all[number].ops, sight.key).is_empty())
+    reference.add_bonds(sight, writers)
   }
 
   for source in known {
@@ -49,10 +68,62 @@ pub fn reference_for(history: History<Text>) -> Reference {
       if was_acknowledged_before(all[source], all[target]) {
         reference.add_bond(source, target, :finished_before)
       }
+
+      if uses_marks and follows(all[target], all[source]) {
+        reference.add_bond(source, target, :followed_by)
+      }
     }
   }
 
   reference
+}
+
+fn Reference.find_losses(edit self, all: [Transaction<Text>]) {
+  for reader, transaction in all {
+    if transaction.outcome is not :committed or transaction.mark is not some(:final) { continue }
+    for step, op in transaction.ops {
+      :read(key, list) = op else continue
+      for number, writer in all {
+        if appended(writer.ops, key)
+            .any(value => not list.has(value) and is_owed(all, writer, key, value)) {
+          @lost.add(number)
+          @lacking_finals.add(OpId { transaction: reader, step })
+        }
+      }
+    }
+  }
+}
+
+fn is_owed(all: [Transaction<Text>], writer: Transaction<Text>, key: Text, value: Int) -> Bool {
+  if writer.outcome is not :timed_out { return writer.outcome is :committed }
+  all.any(
+    other => other.outcome is :committed
+      and other.mark is not some(:final)
+      and other.ops.any(op => op is :read(its_key, list) and its_key == key and list.has(value))
+  )
+}
+
+fn Reference.judge_turn(edit self, all: [Transaction<Text>], sight: Sight, sound: [Sight]) {
+  reader = all[sight.read.transaction]
+  if reader.mark is not some(:turn(_, _)) { return }
+  values = values_of(all, sight.read)
+  commits = all.filter(other => follows(reader, other)).flat_map(it => appended(it.ops, sight.key))
+  earlier_reads =
+    sound.filter(other => other.key == sight.key and follows(reader, all[other.read.transaction]))
+  if not values.has_all(Set.of(commits)) {
+    @missing_commits.push(sight.read)
+  } else if not earlier_reads.all(other => values.has_all(values_of(all, other.read))) {
+    @going_back.push(sight.read)
+  }
+}
+
+fn values_of(all: [Transaction<Text>], read: OpId) -> Set<Int> {
+  :read(_, list) = all[read.transaction].ops[read.step] else panic("a sight is of a read")
+  Set.of(list)
+}
+
+fn Reference.is_at_fault(self, read: OpId) -> Bool {
+  @lacking_finals.has(read) or @missing_commits.has(read) or @going_back.has(read)
 }
 
 // `writers` is all the transactions that are known to have committed an append to the read's key.

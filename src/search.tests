@@ -3,8 +3,8 @@ import random
 import ../isolation { check }
 import ./anomaly { Dependency, Kind }
 import ./faulty_store { long_history }
-import ./history { OpId }
-import ./model { random_history }
+import ./history { OpId, Transaction }
+import ./model { add_marks, random_history, recorded }
 import ./reference { Bond, reference_for }
 import ./wiring { tangled_history }
 
@@ -13,6 +13,18 @@ fn samples(seed: u64) -> List<History<Text>> {
   var rng = random.new(seed)
   short = List.filled_by(10, round => random_history(edit rng, round % 2 == 0))
   short + List.filled_by(5, _ => tangled_history(edit rng)) + [long_history(edit rng, 120)]
+}
+
+fn marked_samples(seed: u64) -> List<History<Text>> {
+  var rng = random.new(seed)
+  short = List.filled_by(15, round => random_history(edit rng, round % 2 == 0, has_marks: true))
+  tangled = List.filled_by(5, _ => {
+    var all = copy tangled_history(edit rng).transactions
+    add_marks(edit rng, edit all, clients: 3, disorder: 0.1)
+    recorded(all)
+  })
+
+  short + tangled + [long_history(edit rng, 80, has_marks: true)]
 }
 
 fn in_order(reads: [OpId]) -> List<OpId> { reads.sorted_by(read => (read.transaction, read.step)) }
@@ -139,6 +151,81 @@ test "a witness has no sighting that its evidence doesn't need" (seed: u64) {
     for found in find_anomalies(history, :strict_serializable) {
       needed = found.witness.evidence.transactions()
       expect found.witness.sightings.all((transaction, _) => needed.has(transaction))
+    }
+  }
+}
+
+test "each loss is reported once, and so is each read that goes back on its client" (seed: u64) {
+  for history in marked_samples(seed) {
+    reference = reference_for(history, uses_marks: true)
+    for level in Level.all {
+      var lost = List<Size>(), missing_commits = List<OpId>(), going_back = List<OpId>()
+      for found in check(history, level) {
+        match found.witness.evidence {
+          :lost(_, append, _) => lost.push(append.transaction)
+          :missed_commit(read, _) => missing_commits.push(read)
+          :went_back(read, _, _) => going_back.push(read)
+          else => {}
+        }
+      }
+
+      expect lost == reference.lost.keys().sorted()
+      expect in_order(missing_commits) == reference.missing_commits
+      expect in_order(going_back) == reference.going_back
+    }
+  }
+}
+
+fn needs_marks(kind: Kind) -> Bool { Int(kind) >= Int(Kind.lost_append) }
+
+test "marks add anomalies of their own kinds, and change no other" (seed: u64) {
+  for history in marked_samples(seed) {
+    unmarked = recorded(history.transactions.map(each => Transaction { ..each, mark: none }))
+    all = check(history, :strict_serializable)
+    expect all.filter(found => not needs_marks(found.kind)) == check(unmarked, :strict_serializable)
+    for level in Level.all {
+      expect check(history, level) == all.filter(found => level.is_at_least(found.kind.level))
+    }
+  }
+}
+
+test "a cycle of a marked kind needs its marks, and has the strongest steps and no bystander" (
+  seed: u64,
+) {
+  for history in marked_samples(seed) {
+    (marked, unmarked) = (reference_for(history, uses_marks: true), reference_for(history))
+    for ring in reported_rings(history).filter(each => needs_marks(each.kind)) {
+      (all, level) = (ring.transactions, ring.kind.level)
+      expect marked.level_of(all) == level
+      expect unmarked.level_of(all) is not some(other) or not level.is_at_least(other)
+      for at, step in ring.steps {
+        expect marked.bonds.get((step.source(), step.target())) == bond_of(step)
+        expect marked.level_of(all[..at] + all[at + 1..]) is not some(other)
+          or not level.is_at_least(other)
+      }
+    }
+  }
+}
+
+test "every tangle that marks make gives a witness, and at most one of each kind" (seed: u64) {
+  for history in marked_samples(seed) {
+    (marked, unmarked) = (reference_for(history, uses_marks: true), reference_for(history))
+    rings = reported_rings(history).filter(ring => needs_marks(ring.kind))
+    var already_tangled = Set<Size>()
+    for level in Level.all {
+      for tangle in unmarked.tangles_at(level) { already_tangled.add_all(tangle) }
+      tangles = marked.tangles_at(level)
+      for tangle in tangles {
+        kinds = rings
+          .filter(ring => ring.kind.level == level and tangle.has_all(Set.of(ring.transactions)))
+          .map(ring => ring.kind)
+        expect Set.of(kinds).size == kinds.size
+
+        // One that holds a weaker level's tangle, or an unmarked one, may have only its witness.
+        expect not kinds.is_empty() or tangle.has_any(already_tangled)
+      }
+
+      for tangle in tangles { already_tangled.add_all(tangle) }
     }
   }
 }
