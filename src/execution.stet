@@ -119,15 +119,16 @@ pub spec fn Execution.keeps_marks<K: Key + Copy + Owned>(
   if must_follow(history, b, a) and @commits(b) { @position(a) < @snapshot(b) } else { true }
 }
 
-// If a read's transaction follows another and commits, the read has every value that the other
-// appended to its key or read there. Above read committed, its snapshot already sees to that.
+// At read committed, if a read's transaction follows another and commits, the read has every value
+// that the other appended to its key or read there. At the other levels, its snapshot sees to that.
 pub spec fn Execution.keeps_values<K: Key + Copy + Owned>(
   self,
   history: History<K>,
   earlier: OpId,
   read: OpId,
 ) -> Bool {
-  if must_follow(history, read.transaction, earlier.transaction)
+  if @level is :read_committed
+      and must_follow(history, read.transaction, earlier.transaction)
       and @commits(read.transaction)
       and history.op(read) is some(:read(key, list))
       and history.op(earlier) is some(op) {

@@ -3,7 +3,7 @@
 part of verify
 
 import ./anomaly { Level, kind_of_cycle }
-import ./execution { Execution, appends_by }
+import ./execution { Execution, appends_by, must_follow }
 import ./visibility { about_read, is_applied_before, is_visible }
 
 pub proof fn verified_is_impossible<K: Key + Copy + Owned>(
@@ -24,7 +24,39 @@ pub proof fn verified_is_impossible<K: Key + Copy + Owned>(
     }
 
     if witness.evidence is :cycle(cycle) { no_cycle(history, execution, witness, cycle) }
+    if witness.evidence is :lost(read, append, seen_by) {
+      nothing_is_lacking(history, execution, read, append, seen_by else append)
+    }
+
+    if witness.evidence is :missed_commit(read, append) {
+      nothing_is_lacking(history, execution, read, append, append)
+    }
+
+    if witness.evidence is :went_back(read, append, earlier) {
+      nothing_is_lacking(history, execution, read, append, earlier)
+    }
   }
+}
+
+// A read has an append if it follows `earlier`, which is that append or a read that has it.
+proof fn nothing_is_lacking<K: Key + Copy + Owned>(
+  history: History<K>,
+  execution: Execution,
+  read: OpId,
+  append: OpId,
+  earlier: OpId,
+) {
+  require execution.explains(history), execution.commits(read.transaction)
+  require follows(history, read.transaction, earlier.transaction)
+  require earlier == append or sees(history, earlier, append)
+  claim not misses(history, read, append)
+
+  prove must_follow(history, read.transaction, earlier.transaction)
+  prove execution.keeps_values(history, earlier, read)
+  prove execution.keeps_marks(history, earlier.transaction, read.transaction)
+
+  about_sees(history, execution, earlier, append)
+  about_sees(history, execution, read, append)
 }
 
 // Values are unique, so a list has an append's value exactly when that append is visible.
@@ -130,8 +162,8 @@ spec fn moment(execution: Execution, dependency: Dependency) -> Int {
 // Whether a level makes `second` take hold after `first`, when it follows it in a cycle.
 spec fn is_ordered_at(level: Level, first: Dependency, second: Dependency) -> Bool {
   match level {
-    :read_committed =>
-      first is :saw(_, _) | :appended_before(_, _, _) and second is not :missed(_, _)
+    :read_committed => first is :saw(_, _) | :appended_before(_, _, _) | :followed_by(_, _)
+      and second is not :missed(_, _)
     :snapshot_isolation => first is not :finished_before(_, _)
       and not (first is :missed(_, _) and second is :missed(_, _))
     :serializable => first is not :finished_before(_, _)
@@ -166,6 +198,10 @@ proof fn moment_advances<K: Key + Copy + Owned>(
     about_sees(history, execution, read, append)
     prove execution.keeps_writers_apart(history, append, own)
       and execution.keeps_writers_apart(history, own, append)
+  }
+
+  if first is :followed_by(source, target) {
+    prove must_follow(history, target, source) and execution.keeps_marks(history, source, target)
   }
 }
 
