@@ -45,14 +45,7 @@ fn shortest_of_each_kind(
   claim every kind, cycle in result { kind_of_cycle(cycle) == kind and kind.level == level }
 
   var shortest = Map<Kind, List<Dependency>>()
-  for at, ring in rings {
-    invariant every done in rings[..at] {
-      if witness_for(done, links) returns cycle
-          and is_sought(cycle, level, unmarked) returns sought {
-        not sought or is_matched(cycle, shortest)
-      }
-    }
-
+  for ring in rings {
     invariant every kind, cycle in shortest { kind_of_cycle(cycle) == kind and kind.level == level }
 
     cycle = witness_for(ring, links)

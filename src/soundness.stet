@@ -52,6 +52,8 @@ proof fn nothing_is_lacking<K: Key + Copy + Owned>(
   claim not misses(history, read, append)
 
   prove must_follow(history, read.transaction, earlier.transaction)
+
+  // Read committed promises the value itself. The other levels put the append in the snapshot.
   prove execution.keeps_values(history, earlier, read)
   prove execution.keeps_marks(history, earlier.transaction, read.transaction)
 
@@ -198,10 +200,6 @@ proof fn moment_advances<K: Key + Copy + Owned>(
     about_sees(history, execution, read, append)
     prove execution.keeps_writers_apart(history, append, own)
       and execution.keeps_writers_apart(history, own, append)
-  }
-
-  if first is :followed_by(source, target) {
-    prove must_follow(history, target, source) and execution.keeps_marks(history, source, target)
   }
 }
 
