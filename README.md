@@ -61,6 +61,53 @@ The verdict is only as true as the history:
 - Don't retry a plan. Take the next one, since a history refuses a value that its key has already been given.
 - For strict serializability, give each transaction a `Span`, from one clock that all clients share. One without a span isn't held to real time.
 
+## Holding a store to its commits
+Without a clock, no level says that a read is up to date. So a store could drop a commit that it acknowledged, or hide it from the client that made it. To catch that, give a transaction one of two marks.
+```stet
+import you/isolation { History, Mark, Plan, Transaction, check, describe }
+
+fn main() {
+  var history = History<Text>.new()
+  history.add(Transaction { ops: [:append("x", 1)], outcome: :committed, mark: Mark.turn(7, 1) })
+  history.add(Transaction { ops: [:read("x", [])], outcome: :committed, mark: Mark.turn(7, 2) })
+
+  // A plan takes its mark as it's recorded. Those of `final_reads` don't get one by themselves.
+  last = Plan<Text> { requests: [:read("x")] }
+  history.add(last.observed([[]], :committed, mark: Mark.final))
+  for found in check(history, :read_committed) { Console.print(describe(history, found)) }
+}
+```
+```text
+lost append, which read committed forbids:
+  T0 was acknowledged, and T2 is final.
+  T2 read x as [], which lacks T0's 1.
+missed own commit, which read committed forbids:
+  T0 was acknowledged as client 7's turn 1, and T1 is its turn 2.
+  T1 read x as [], which lacks T0's 1.
+```
+"Acknowledged" means reported as `:committed`. Marks are taken on trust, as spans are, so a wrong one can get a sound store accused.
+
+| Mark | Give it only if | The transaction then follows |
+|-|-|-|
+| `Mark.turn(client, turn)` | The client began it after its lower turns had ended or timed out. Turns may have gaps, and be added in any order | That client's acknowledged lower turns |
+| `Mark.final` | It began after the store had recovered, and every transaction that isn't final had ended or timed out | Every acknowledged transaction that isn't final |
+
+`add` refuses a second transaction with the same client and turn (`ReusedTurn`), and a final one that appends (`FinalAppend`). Nothing follows a timed-out transaction, which may commit late, even between two final reads.
+
+If T follows S and commits, it commits after S. At read committed, each of T's reads has every value that S appended to that key or read there. From snapshot isolation up, T's snapshot includes S's commit. Marks only add to a report, and these are the anomalies that they can add:
+
+| Anomaly | Forbidden from | What it is |
+|-|-|-|
+| `lost_append` | `read_committed` | An acknowledged final read lacks an acknowledged append, or a timed-out one that an acknowledged transaction that isn't final has read. It's reported once for each transaction that lost anything |
+| `missed_own_commit` | `read_committed` | A client's read lacks an append by a turn that it follows |
+| `non_monotonic_read` | `read_committed` | A client's read isn't that, but lacks a value that a turn that it follows read from that key |
+| `causal_cycle` | `read_committed` | A cycle that needs the marks, and has no missed append |
+| `stale_snapshot` | `snapshot_isolation` | One that has a missed append, and isn't a write skew |
+| `causal_write_skew` | `serializable` | One that has a write skew's two misses in a row |
+| `causal_real_time_cycle` | `strict_serializable` | One that needs the spans too |
+
+A client's read is reported once, and not if it's already flawed or disagrees with another. A read that's at fault in one of the first three ways isn't used for these cycles.
+
 ## Levels and anomalies
 At every level, transactions commit in some order, and a list is their appends in that order. A read returns the list as of some earlier commit, followed by its own transaction's appends so far. Each row also forbids the anomalies in the rows above it.
 
@@ -78,25 +125,27 @@ Inferring dependencies takes time roughly linear in the history's size. A millio
 Verifying or describing a witness is quick however long the lists that it cites, since a history indexes each list of over 4,096 values. That doubles the memory that those lists take.
 
 ## What's proved
-- If `verify` accepts a witness, however it was made, no execution at its level or a stronger one explains the history. Such an execution may commit a timed-out transaction or not. `verify` never panics.
-- So `check` never accuses a store falsely, and never accuses a serial history. (At the strict level, the serial order has to respect the spans.) This is checked on every call: `check` verifies each witness, and would panic rather than return a bad one.
-- A history never has two appends of one value to a key. `add` refuses a transaction only if it reuses a value, and then changes nothing. Otherwise it stores the transaction as it's given.
+- If `verify` accepts a witness, however it was made, no execution at its level or a stronger one explains the history. Such an execution keeps what the marks promise, and may commit a timed-out transaction late or not at all. `verify` never panics.
+- So `check` never accuses a store falsely, and never accuses a serial history. (The serial order has to respect the marks, and at the strict level the spans.) This is checked on every call: `check` verifies each witness, and would panic rather than return a bad one.
+- A history never has two appends of one value to a key, two transactions with one client and turn, or a final one that appends. `add` refuses a transaction only if it would break one of those rules, and then changes nothing. Otherwise it stores the transaction as it's given.
 - A workload never gives the same value twice, and each plan has from one to `max_steps` requests. The compiler checks that it reads no clock or random source of its own.
-- `Plan.observed` records the outcome and the span as they're given, every append, and each answered read with its own list, all in the plan's order and with nothing added. It fails exactly when there are more lists than reads, or fewer for a transaction that committed.
+- `Plan.observed` records the outcome, the span and the mark as they're given, every append, and each answered read with its own list, all in the plan's order and with nothing added. It fails exactly when there are more lists than reads, or fewer for a transaction that committed.
 
 Two steps of the search are proved by themselves. What feeds them, and what uses their answers, is only tested.
 - The edges for real time lead from each transaction to every one that began after it finished, however many finish in between. Which spans count is only tested.
-- For each kind at a tangle's level, the cycle that's kept is no longer than any of that kind that its searches found, once they're shortened. The searches and the shortening are only tested.
+- For each kind at a tangle's level, the cycle that's kept is no longer than any of that kind that its searches found, once they're shortened. The searches and the shortening are only tested, and so is leaving out of the search with marks the cycles that don't need them.
 
 The proofs are checked for keys of Text and a record, and all but `Plan.observed`'s for Int too.
 
 ## What's only tested
 - That anomalies are found, and that `check` doesn't panic. The proofs would hold if it found nothing.
-  - On random histories of up to six transactions that end by reading every list, it accuses exactly those that a search of all commit orders can't explain (src/model.tests).
+  - On random histories of up to six transactions that end by reading every list, with marks or without, it accuses exactly those that a search of all commit orders can't explain (src/model.tests).
   - On random histories of up to 120, it agrees with a plain reference that works out the dependency between every pair (src/reference.tests). It reports the same bad reads, each level's graph has the same paths, and every group of cycles gives a witness.
+  - On marked histories of up to 83, it names the same lost transactions and the same clients' reads as that reference, each once. Taking the marks off removes only the anomalies that need them.
   - At 100,000 transactions, it finds the number and kind of anomalies that were planted (test/large.stet).
 - That the proofs' levels allow every execution that the search of commit orders finds.
 - That each step of a cycle is the strongest dependency there is, and that no transaction could be dropped from it without making the anomaly milder. Where up to 32 transactions have dependencies of one kind, each on a key of its own, the witness is their shortest cycle. In general a shorter one may exist.
-- That the time is roughly linear. For each of 25 shapes, test/large.stet fails if a history of 100,000 transactions or steps takes over ten times as long as 100 histories of 1,000. It times recording and checking, both with and without describing every anomaly. That catches a quadratic step on those shapes, and not a constant slowdown.
+- That the time is roughly linear. For each of 36 shapes, test/large.stet fails if a history of 100,000 transactions or steps takes over ten times as long as 100 histories of 1,000. It times recording and checking, both with and without describing every anomaly. That catches a quadratic step on those shapes, and not a constant slowdown.
 - That the generator's choices of lengths, keys and operations follow the options, and that none can be told from the one before it. This is tested statistically, with 16 random bits at any position and with generated congruential generators (src/workload.tests). With six common sources, the demo's lost updates and write skews are found (demo/players.tests).
+- That a refusal gives the right reason.
 - An anomaly's name within its level, and the wording of witnesses.
