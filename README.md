@@ -142,10 +142,10 @@ The proofs are checked for keys of Text and a record, and all but `Plan.observed
   - On random histories of up to six transactions that end by reading every list, with marks or without, it accuses exactly those that a search of all commit orders can't explain (src/model.tests).
   - On random histories of up to 120, it agrees with a plain reference that works out the dependency between every pair (src/reference.tests). It reports the same bad reads, each level's graph has the same paths, and every group of cycles gives a witness.
   - On marked histories of up to 83, it names the same lost transactions and the same clients' reads as that reference, each once. Taking the marks off removes only the anomalies that need them.
-  - At 100,000 transactions, it finds the number and kind of anomalies that were planted (test/large.stet).
+  - At 100,000 transactions, it finds the number and kind of anomalies that were planted (test/large.stet and test/large_marked.stet).
 - That the proofs' levels allow every execution that the search of commit orders finds.
 - That each step of a cycle is the strongest dependency there is, and that no transaction could be dropped from it without making the anomaly milder. Where up to 32 transactions have dependencies of one kind, each on a key of its own, the witness is their shortest cycle. In general a shorter one may exist.
-- That the time is roughly linear. For each of 36 shapes, test/large.stet fails if a history of 100,000 transactions or steps takes over ten times as long as 100 histories of 1,000. It times recording and checking, both with and without describing every anomaly. That catches a quadratic step on those shapes, and not a constant slowdown.
+- That the time is roughly linear. For each of 36 shapes, those two scripts fail if a history of 100,000 transactions or steps takes over ten times as long as 100 histories of 1,000. They time recording and checking, both with and without describing every anomaly. That catches a quadratic step on those shapes, and not a constant slowdown.
 - That the generator's choices of lengths, keys and operations follow the options, and that none can be told from the one before it. This is tested statistically, with 16 random bits at any position and with generated congruential generators (src/workload.tests). With six common sources, the demo's lost updates and write skews are found (demo/players.tests).
 - That a refusal gives the right reason.
 - An anomaly's name within its level, and the wording of witnesses.

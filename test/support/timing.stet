@@ -1,0 +1,105 @@
+// Times a shape of history at two sizes, and has the pieces that shapes are made of.
+import isolation { Anomaly, History, Kind, Op, Outcome, Transaction, check, describe }
+
+// A large history is compared with this many small ones. In linear time the two would take equally
+// long, and in quadratic time the large one would take this many times as long.
+const parts = 100
+
+// This leaves room for sorting, and for a large history's cache misses.
+const max_slowdown = 10.0
+
+// A busy machine can spoil one measurement, but quadratic code is slow every time.
+const max_tries = 3
+
+pub data Unexpected { name: Text, kinds: Text, count: Size }
+pub data NotLinear { name: Text, slowdown: F64 }
+
+// No anomalies, or just one, or a number of them that include a kind, or that are all of it.
+pub type Expected = clean | only(Kind) | exactly(Size, Kind) | including(Kind) | all_of(Size, Kind)
+
+fn is_met(expected: Expected, anomalies: [Anomaly]) -> Bool {
+  match expected {
+    :clean => anomalies.is_empty()
+    :only(kind) => anomalies is [found] and found.kind == kind
+    :exactly(count, kind) => anomalies.size == count and anomalies.any(found => found.kind == kind)
+    :all_of(count, kind) => anomalies.size == count and anomalies.all(found => found.kind == kind)
+    :including(kind) => anomalies.any(found => found.kind == kind)
+  }
+}
+
+pub fn large_size() -> Size { Env.args().first()?.to_int() else 100_000 }
+
+// Both times are from the start, and so include recording the history.
+data Run { anomalies: List<Anomaly>, until_checked: Duration, until_described: Duration }
+
+// Does all that a user would with a history. Describing an anomaly verifies it too.
+fn run<K: Key + Copy + Owned + Shown>(transactions: [Transaction<K>]) -> Run {
+  start = Clock.monotonic()
+  var history = History<K>.new()
+  for transaction in transactions { history.add(transaction) }
+  anomalies = check(history, :strict_serializable)
+  until_checked = Clock.monotonic() - start
+  for found in anomalies { _ = describe(history, found) }
+  Run { anomalies, until_checked, until_described: Clock.monotonic() - start }
+}
+
+// `shape` makes about as many transactions as it's asked for, or as many steps of one.
+pub fn time_check<K: Key + Copy + Owned + Shown, E>(
+  name: Str,
+  expected: Expected,
+  shape: fn(Size) -> List<Transaction<K>> fails E,
+) {
+  (small, large) = (shape(large_size() / parts), shape(large_size()))
+  var slowdown = F64.infinity()
+  for _ in 0..max_tries {
+    in_parts = List.filled_by(parts, _ => run(small))
+    Run { anomalies, until_checked, until_described } = run(large)
+    if not is_met(expected, anomalies) {
+      kinds = Set.of(anomalies.map(found => Text(found.kind.name))).keys()
+      fail Unexpected { name, kinds: kinds.join(" "), count: anomalies.size }
+    }
+
+    slowdown = max(
+      until_checked.float_seconds() / in_parts.sum(part => part.until_checked.float_seconds()),
+      until_described.float_seconds() / in_parts.sum(part => part.until_described.float_seconds()),
+    )
+
+    Console.print(
+      "{name}: {until_described}, slowdown {slowdown.to_fixed(1)}, {summary(anomalies)}"
+    )
+    if slowdown <= max_slowdown { return }
+  }
+
+  fail NotLinear { name, slowdown }
+}
+
+fn summary(anomalies: [Anomaly]) -> Text {
+  sizes =
+    anomalies.map(found => if found.witness.evidence is :cycle(steps) { steps.size } else { 0 })
+  "{anomalies.size} anomalies, cycles of up to {sizes.max() else 0}"
+}
+
+pub fn ending(
+  outcome: Outcome,
+  count: Size,
+  ops_of: fn(Int) -> List<Op<Int>>,
+) -> List<Transaction<Int>> {
+  List.filled_by(count, n => Transaction { ops: ops_of(n), outcome })
+}
+
+pub fn committed(count: Size, ops_of: fn(Int) -> List<Op<Int>>) -> List<Transaction<Int>> {
+  ending(:committed, count, ops_of)
+}
+
+pub fn one(take ops: List<Op<Int>>) -> List<Transaction<Int>> {
+  [Transaction { ops, outcome: :committed }]
+}
+
+pub fn up_to(count: Size) -> List<Int> { List.filled_by(count, n => n) }
+
+// What a key's list begins with, so that the values that witnesses cite are far along it.
+pub fn padding(count: Size) -> List<Int> { List.filled_by(4 * count, n => -1 - n) }
+
+pub fn padder(count: Size) -> List<Transaction<Int>> {
+  one(padding(count).map(value => Op<Int>.append(0, value)))
+}
