@@ -7,8 +7,9 @@ None.
 1. A store is never accused falsely: no execution at an anomaly's level could explain its witness.
 2. Anyone can check a witness against the history alone, and a forged one is rejected.
 3. A serial history whose order respects its marks is never accused, whenever its timed-out
-   transactions commit, if ever.
-4. A transaction that timed out may have committed or not, and neither is held against the store.
+   transactions commit, if ever, so long as none is settled falsely.
+4. Until it's settled, a transaction that timed out may have committed or not, and neither is held
+   against the store.
 5. No value is appended to a key twice, so every value that's read names one writer.
 6. The same random numbers give the same transactions.
 7. Inferring dependencies takes time roughly linear in the history's size. So do verifying and
@@ -21,6 +22,9 @@ None.
     exactly once, at every level.
 11. Every anomaly that a history gives without its marks is still reported with them.
 12. No two transactions have the same client and turn, and no final transaction appends.
+13. Only a transaction that timed out is settled, and only once. It keeps its number and all that was
+    recorded with it. A refusal leaves the history unchanged.
+14. Settling one transaction takes about the same time however long the history is.
 
 ## Other rules that a user would notice
 - There is no read uncommitted level, since it lets a read show almost anything.
@@ -31,12 +35,18 @@ None.
   that append ends up.
 - Under snapshot isolation the first committer wins, even between blind appends. A store that merges
   such appends may be accused at that level.
-- A timed-out transaction counts as committed only once a transaction that was reported as committed
-  has read one of its appends. Until then it isn't held to its reads, and can't be part of a cycle.
-  So an anomaly can be missed if its only reader timed out too. The final reads reveal it, unless
-  the store has lost those appends.
+- A timed-out transaction that isn't settled counts as committed only once a transaction that was
+  reported or settled as committed has read one of its appends. Until then it isn't held to its
+  reads, and can't be part of a cycle. So an anomaly can be missed if its only reader timed out too.
+  The final reads reveal it, unless the store has lost those appends.
 - A timed-out transaction's finish time is ignored, since it may commit later. Spans that touch count
   as overlapping.
+- Settling as committed says that a transaction committed, and not when. So it isn't acknowledged,
+  and nothing follows it by a mark or in real time (rule 3). It does follow others, so a final one's
+  read can show a `lost_append`.
+- A witness that was found before a transaction was settled still verifies, unless it needs one to
+  have committed that's now settled as aborted.
+- A description says how each settled transaction that it names was settled, once, in its last lines.
 - Each flawed read is reported once: for its first bad value, or else for an append that it lacks,
   or else for its order. So is each read that disagrees with its key's longest, which is the first of
   those that have the most of other transactions' values. Neither is used to infer dependencies.
@@ -53,7 +63,8 @@ None.
 - A client or a turn may be any Int. A transaction with a bad mark and a reused value is refused for
   its mark.
 - A timed-out transaction's append is only lost if that very append was read, though the read may be
-  flawed. If only another of its appends was, a final read that lacks it makes a cycle instead.
+  flawed. If only another of its appends was, a final read that lacks it makes a cycle instead. That
+  holds even if it's settled as committed. If it's settled as aborted, it has nothing to lose.
 - A read that's flawed, or disagrees with its key's longest, is neither blamed for going back on its
   client's earlier turns nor held against the later ones. The longest read itself is both.
 - A cycle needs the marks if, without them, the same ring of transactions isn't forbidden at its
