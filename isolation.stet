@@ -15,11 +15,15 @@ pub type Transaction<K> = history.Transaction<K>
 pub type Op<K> = history.Op<K>
 pub type OpId = history.OpId
 pub type Outcome = history.Outcome
+pub type Settlement = history.Settlement
 pub type Span = history.Span
 pub type Mark = history.Mark
 pub type ReusedValue = history.ReusedValue
 pub type ReusedTurn = history.ReusedTurn
 pub type FinalAppend = history.FinalAppend
+pub type NoSuchTransaction = history.NoSuchTransaction
+pub type NotTimedOut = history.NotTimedOut
+pub type AlreadySettled = history.AlreadySettled
 
 pub type Workload<K: Owned> = workload.Workload<K>
 pub type Options = workload.Options

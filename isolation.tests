@@ -230,6 +230,11 @@ test "a refusal says what was wrong" {
   expect "{ReusedTurn { client: 1, turn: 3, holder: 0 }}"
     == "client 1's turn 3 is already T0, but a turn can be used only once"
   expect "{FinalAppend { step: 2 }}" == "step 2 appends, but a final transaction can only read"
+  expect "{NoSuchTransaction { transaction: 3 }}" == "the history has no T3 to settle"
+  expect "{NotTimedOut { transaction: 1, outcome: :aborted }}"
+    == "T1 aborted, but only a transaction that timed out can be settled"
+  expect "{AlreadySettled { transaction: 2, settlement: :committed }}"
+    == "T2 is already settled as committed, and can be settled only once"
   expect "{WrongListCount { reads: 2, lists: 1 }}"
     == "a transaction with 2 reads can't have returned 1 list"
 }

@@ -13,6 +13,9 @@ pub type Op<K> = append(K, Int) | read(K, List<Int>)
 // a lost connection or a crash, report `timed_out`.
 pub type Outcome = committed | aborted | timed_out
 
+// How a transaction that timed out was later found to have ended. It's taken on trust.
+pub type Settlement = committed | aborted
+
 // When a client began a transaction, and when it learned the outcome. The unit is the user's
 // choice, but all clients have to read the same clock.
 pub data Span { started: Int, finished: Int } where started <= finished
@@ -44,6 +47,7 @@ pub fn OpId.is_earlier_step(self, other: OpId) -> Bool {
 // Every transaction that was sent to a store whose lists began empty, in any order.
 pub type History<K: Key + Copy + Owned> {
   pub readonly transactions: List<Transaction<K>> = [],
+  settlements: List<Settlement?> = [],
   appends: Map<(K, Int), OpId> = Map(),
   long_reads: Map<OpId, ListIndex> = Map(),
   turns: Map<(Int, Int), Size> = Map(),
@@ -81,6 +85,12 @@ pub type History<K: Key + Copy + Owned> {
 
   // No final transaction appends.
   claim every transaction in @transactions { not is_final_writer(transaction) }
+
+  // Each transaction has a place for its settlement, and only one that timed out is settled.
+  claim @settlements.size == @transactions.size
+  claim every number, settlement in @settlements {
+    settlement is none or @transactions[number].outcome is :timed_out
+  }
 
 spec fn is_final_writer<K>(transaction: Transaction<K>) -> Bool {
   transaction.mark is some(:final) and any op in transaction.ops { op is :append(_, _) }
@@ -134,6 +144,31 @@ pub data FinalAppend { step: Size }
 FinalAppend is Shown {
   fn text(self) -> Text {
     "step {@step} appends, but a final transaction can only read"
+  }
+}
+
+// The history has no transaction with the number that was to be settled.
+pub data NoSuchTransaction { transaction: Int }
+
+NoSuchTransaction is Shown {
+  fn text(self) -> Text { "the history has no T{@transaction} to settle" }
+}
+
+// A transaction that was to be settled was recorded as committed or as aborted.
+pub data NotTimedOut { transaction: Size, outcome: Outcome }
+
+NotTimedOut is Shown {
+  fn text(self) -> Text {
+    "T{@transaction} {@outcome.name}, but only a transaction that timed out can be settled"
+  }
+}
+
+// A transaction that was to be settled already has been, as `settlement`.
+pub data AlreadySettled { transaction: Size, settlement: Settlement }
+
+AlreadySettled is Shown {
+  fn text(self) -> Text {
+    "T{@transaction} is already settled as {@settlement.name}, and can be settled only once"
   }
 }
 
@@ -194,6 +229,7 @@ pub fn History.add(edit self, take transaction: Transaction<K>) -> ignorable Siz
 
   if transaction.mark is some(:turn(client, turn)) { @turns[(client, turn)] = number }
   @transactions.push(transaction)
+  @settlements.push(none)
   number
 }
 
@@ -211,7 +247,28 @@ fn History.check_mark(self, transaction: Transaction<K>) fails ReusedTurn | Fina
   }
 }
 
-// Returns how a transaction ended, or none if the history has no such transaction.
+// Says how a transaction that timed out really ended, in constant time. All that was recorded with
+// it stays as it was. Any other transaction is refused, and so is one that's already settled. The
+// history is then unchanged.
+pub fn History.settle(edit self, transaction: Int, settlement: Settlement)
+    fails NoSuchTransaction | NotTimedOut | AlreadySettled {
+  outcome = @transactions.get(transaction)?.outcome else fail NoSuchTransaction { transaction }
+  if outcome is not :timed_out { fail NotTimedOut { transaction, outcome } }
+  if @settlements[transaction] is some(earlier) {
+    fail AlreadySettled { transaction, settlement: earlier }
+  }
+
+  @settlements[transaction] = settlement
+}
+
+// Returns how a transaction was settled, or none if it wasn't or the history has no such
+// transaction.
+pub fn History.settlement(self, transaction: Size) -> Settlement? {
+  try @settlements.get(transaction)
+}
+
+// Returns the outcome that a transaction was recorded with, whether or not it has been settled, or
+// none if the history has no such transaction.
 pub fn History.outcome(self, transaction: Size) -> Outcome? {
   claim if transaction < @transactions.size {
     result == @transactions[transaction].outcome

@@ -57,3 +57,29 @@ test "turns may have gaps and come in any order, and any number of transactions 
   expect history.mark(0) == Mark.turn(1, 9) and history.mark(2) == Mark.turn(1, -4)
   expect history.mark(3) == Mark.final and history.mark(each(4, 5)) is none
 }
+
+test "only a transaction that timed out can be settled, and only once" {
+  var history = history_of("; aborted; x+1 timed_out")
+  either = each(Settlement.all)
+  expect history.settle(0, either) fails NotTimedOut { transaction: 0, outcome: :committed }
+  expect history.settle(1, either) fails NotTimedOut { transaction: 1, outcome: :aborted }
+  expect history.settle(3, either) fails NoSuchTransaction { transaction: 3 }
+  expect history.settle(-1, either) fails NoSuchTransaction { transaction: -1 }
+  expect [0, 1, 2, 3].all(number => history.settlement(number) is none)
+
+  history.settle(2, :aborted)
+  expect history.settle(2, either) fails AlreadySettled { transaction: 2, settlement: :aborted }
+  expect history.settlement(2) == Settlement.aborted
+}
+
+test "a settled transaction keeps all that was recorded with it, and its value and turn stay used" {
+  text = "1#3 y= x+1 4..5 timed_out"
+  var history = history_of(text)
+  settlement = each(Settlement.all)
+  history.settle(0, settlement)
+  expect history.transactions == [transaction_of(text)] and history.outcome(0) == :timed_out
+  expect history.add(transaction_of("x+1")) fails ReusedValue { value: 1, step: 0 }
+  expect history.add(transaction_of("1#3")) fails ReusedTurn { client: 1, turn: 3, holder: 0 }
+  expect history.add(transaction_of("x+2 timed_out")) == 1
+  expect history.settlement(0) == settlement and history.settlement(1) is none
+}
