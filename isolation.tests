@@ -89,6 +89,17 @@ test "the model holds a store to its marks" {
   expect first_broken("1#1 x+1; 1#2 y=; x= y+2") == :serializable
 }
 
+test "the model holds a store to a settlement, which says nothing of when a commit happened" {
+  expect first_broken("x+1 settled:aborted; x=1") == :read_committed
+  expect first_broken("x=9 settled:aborted") is none
+  expect first_broken("x=9 settled:committed") == :read_committed
+  expect first_broken("x= y+1 settled:committed; y= x+2 timed_out") is none
+  expect first_broken("x= y+1 settled:committed; y= x+2 settled:committed") == :serializable
+  expect first_broken("x+1; final x= settled:committed") == :read_committed
+  expect first_broken("x+1 settled:committed; final x=") is none
+  expect first_broken("1#1 x+1 1..2 settled:committed; 1#2 x= 3..4") is none
+}
+
 test "no execution at an anomaly's level explains its history" (seed: u64) {
   var rng = random.new(seed)
   for round in 0..40 {

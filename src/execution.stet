@@ -26,15 +26,20 @@ pub spec fn Execution.explains<K: Key + Copy + Owned>(self, history: History<K>)
     and every a: OpId, b: OpId { @keeps_values(history, a, b) }
 }
 
-// No transaction commits twice. One that timed out may commit or not.
+// No transaction commits twice. One that timed out may commit or not, unless it's settled. Settling
+// doesn't acknowledge it, so it may still commit at any later time.
 pub spec fn Execution.has_outcomes<K: Key + Copy + Owned>(self, history: History<K>) -> Bool {
   (every at, transaction in @order {
     @position(transaction) == at
       and history.outcome(transaction) is some(:committed | :timed_out)
+      and history.settlement(transaction) is not some(:aborted)
       and @snapshot(transaction) <= at
   })
     and every transaction: Size {
-      if history.outcome(transaction) == :committed { @commits(transaction) }
+      if history.outcome(transaction) == :committed
+          or history.settlement(transaction) is some(:committed) {
+        @commits(transaction)
+      }
     }
 }
 

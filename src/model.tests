@@ -3,7 +3,7 @@
 import random { Rng }
 import ./anomaly { Level }
 import ./execution { Execution }
-import ./history { History, Mark, Op, OpId, Outcome, Span, Transaction }
+import ./history { History, Mark, Op, OpId, Outcome, Settlement, Span, Transaction }
 
 pub type Lists = Map<Text, List<Int>>
 
@@ -17,15 +17,20 @@ fn find_execution(history: History<Text>, level: Level) -> Execution? {
   tested claim if result is some(execution) { execution.explains(history) }
 
   start = Execution { level, order: [], snapshots: Map(), views: Map() }
-  finish(history.transactions, start, [Lists()])
+  finish(history, start, [Lists()])
 }
 
 // `states` has the store's lists at first, and after each commit so far.
-fn finish(all: [Transaction<Text>], so_far: Execution, states: List<Lists>) -> Execution? {
+fn finish(history: History<Text>, so_far: Execution, states: List<Lists>) -> Execution? {
+  all = history.transactions
   waiting = List.filled_by(all.size, at => at).filter(at => not so_far.order.has(at))
   owed = waiting.filter(at => all[at].outcome is :committed)
-  if owed.is_empty() { return so_far }
+  if owed.is_empty() and not waiting.any(at => history.settlement(at) is some(:committed)) {
+    return so_far
+  }
+
   for at in waiting {
+    if history.settlement(at) is some(:aborted) { continue }
     transaction = all[at]
     is_too_soon =
       so_far.level is :strict_serializable and owed.any(other => precedes(all[other], transaction))
@@ -33,7 +38,7 @@ fn finish(all: [Transaction<Text>], so_far: Execution, states: List<Lists>) -> E
     if owed.any(other => follows(transaction, all[other])) { continue }
     next = with_commit(so_far, at, all, states) else continue
     state = applied(states[states.size - 1], transaction.ops)
-    if finish(all, next, states + [state]) is some(execution) { return execution }
+    if finish(history, next, states + [state]) is some(execution) { return execution }
   }
 
   none
@@ -159,6 +164,17 @@ pub fn recorded(all: [Transaction<Text>]) -> History<Text> {
   history
 }
 
+// Settles most of the transactions that timed out, with no regard to how they really ended.
+pub fn settled_at_random(edit rng: Rng, take history: History<Text>) -> History<Text> {
+  for number in 0..history.transactions.size {
+    if history.outcome(number) != :timed_out or rng.chance(0.25) { continue }
+    settlement: Settlement = if rng.chance(0.7) { :committed } else { :aborted }
+    history.settle(number, settlement) catch e { panic("{e}") }
+  }
+
+  history
+}
+
 // Marks most of some transactions, which are in the order that they ran. Only some of the last five
 // can be final. `disorder` is how often a turn is out of place.
 pub fn add_marks(edit rng: Rng, edit all: [Transaction<Text>], clients: Size, disorder: F64) {
@@ -224,5 +240,14 @@ test "each level allows all that a stronger one does" (seed: u64) {
     history = random_history(edit rng, round % 2 == 0, has_marks: round >= 10)
     allowed = Level.all.map(level => can_explain(history, level))
     expect allowed.reversed().is_sorted()
+  }
+}
+
+test "settling explains nothing that couldn't be explained before" (seed: u64) {
+  var rng = random.new(seed)
+  for round in 0..10 {
+    history = random_history(edit rng, round % 2 == 0, has_marks: round >= 5)
+    settled = settled_at_random(edit rng, history)
+    expect Level.all.all(level => can_explain(history, level) or not can_explain(settled, level))
   }
 }

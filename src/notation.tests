@@ -1,15 +1,21 @@
 // A short way to write histories in tests.
 import ../isolation { check }
 import ./anomaly { Evidence, Level }
-import ./history { History, Mark, Op, OpId, Outcome, Span, Transaction }
+import ./history { History, Mark, Op, OpId, Outcome, Settlement, Span, Transaction }
 
 // Transactions are separated by semicolons. In each, "x+1" appends 1 to x, "x=1,2" reads x as
 // [1, 2], and "3..5" is a span. A transaction commits unless it says "aborted" or "timed_out".
-// "1#5" marks it as client 1's turn 5, and "final" as final.
+// "1#5" marks it as client 1's turn 5, and "final" as final. With "settled:committed" or
+// "settled:aborted", it times out and is then settled.
 pub fn history_of(text: Str) -> History<Text> {
   var history = History<Text>.new()
   for part in text.split(';') {
-    history.add(transaction_of(part)) catch e { panic("a test's history is wrong: {e}") }
+    {
+      added = history.add(transaction_of(part))
+      for settlement in part.words().filter_map(settlement_of) { history.settle(added, settlement) }
+    } catch e {
+      panic("a test's history is wrong: {e}")
+    }
   }
 
   history
@@ -25,6 +31,8 @@ pub fn transaction_of(text: Str) -> Transaction<Text> {
   for word in text.words() {
     if Outcome.from_name(word) is some(outcome) {
       transaction.outcome = outcome
+    } else if settlement_of(word) is not none {
+      transaction.outcome = :timed_out
     } else if word == "final" {
       transaction.mark = Mark.final
     } else if word.cut('#') is (client, some(turn)) {
@@ -41,6 +49,10 @@ pub fn transaction_of(text: Str) -> Transaction<Text> {
   }
 
   transaction
+}
+
+fn settlement_of(word: Str) -> Settlement? {
+  Settlement.from_name(try word.strip_prefix("settled:"))
 }
 
 fn number(text: Str) -> Int {
