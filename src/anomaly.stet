@@ -39,10 +39,11 @@ pub table Kind              | level: Level {
 pub data Anomaly { kind: Kind, witness: Witness }
 
 // `sightings` has an entry for each timed-out transaction that the evidence needs to have
-// committed.
+// committed, unless it's settled as committed.
 pub data Witness { evidence: Evidence, sightings: Map<Size, Sighting> = Map() }
 
-// A committed transaction read this append, so the transaction that made it committed too.
+// A transaction that was reported or settled as committed read this append, so the transaction that
+// made it committed too.
 pub data Sighting { read: OpId, append: OpId }
 
 pub type Evidence =
@@ -66,7 +67,7 @@ pub type Flaw =
   // It has a value that nobody appended.
   | garbage(value: Int)
   | duplicate(value: Int)
-  // It has an append whose transaction aborted.
+  // It has an append whose transaction aborted, or was settled as aborted.
   | aborted(append: OpId)
   // It has one of another transaction's appends, and lacks another.
   | partial(seen: OpId, missed: OpId)

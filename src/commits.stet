@@ -4,15 +4,20 @@ import ./anomaly { Evidence, Sighting, Witness }
 import ./by_key { KeyOps }
 import ./history { History, Outcome }
 
-pub type Commits { outcomes: List<Outcome>, sightings: Map<Size, Sighting> = Map() }
+pub type Commits { fates: List<Outcome>, sightings: Map<Size, Sighting> = Map() }
 
-// A transaction that timed out is only known to have committed if a committed one read its append.
+// A transaction that timed out and isn't settled is only known to have committed if one that was
+// reported or settled as committed read its append.
 pub fn Commits.new<K: Key + Copy + Owned>(history: History<K>, keys: [KeyOps]) -> Commits {
-  var commits = Commits { outcomes: history.transactions.map(transaction => transaction.outcome) }
+  fates = List.filled_by(history.transactions.size, number => {
+    history.fate(number) else panic("every transaction has a fate")
+  })
+
+  var commits = Commits { fates }
   for ops in keys {
     if not ops.appends.any(append => commits.is_in_doubt(append.id.transaction)) { continue }
     for read in ops.reads {
-      if commits.outcomes[read.id.transaction] is not :committed { continue }
+      if commits.fates[read.id.transaction] is not :committed { continue }
       for value in read.list {
         append = ops.appends[ops.index_of(value) else continue].id
         if commits.is_in_doubt(append.transaction) {
@@ -26,14 +31,14 @@ pub fn Commits.new<K: Key + Copy + Owned>(history: History<K>, keys: [KeyOps]) -
 }
 
 fn Commits.is_in_doubt(self, transaction: Size) -> Bool {
-  @outcomes[transaction] is :timed_out and not @sightings.has(transaction)
+  @fates[transaction] is :timed_out and not @sightings.has(transaction)
 }
 
 pub fn Commits.has(self, transaction: Size) -> Bool {
-  @outcomes[transaction] is not :aborted and not @is_in_doubt(transaction)
+  @fates[transaction] is not :aborted and not @is_in_doubt(transaction)
 }
 
-pub fn Commits.has_aborted(self, transaction: Size) -> Bool { @outcomes[transaction] is :aborted }
+pub fn Commits.has_aborted(self, transaction: Size) -> Bool { @fates[transaction] is :aborted }
 
 // Completes some evidence with the sightings of the timed-out transactions that it relies on.
 pub fn Commits.witness(self, take evidence: Evidence) -> Witness {

@@ -279,6 +279,16 @@ pub fn History.outcome(self, transaction: Size) -> Outcome? {
   (try @transactions.get(transaction)).outcome
 }
 
+// Returns how a transaction ended as far as the tester knows: its settlement, or else its outcome.
+// Only the outcome says whether it was acknowledged.
+internal fn History.fate(self, transaction: Size) -> Outcome? {
+  match @settlement(transaction) {
+    some(:committed) => :committed
+    some(:aborted) => :aborted
+    none => @outcome(transaction)
+  }
+}
+
 // Returns a transaction's mark, or none if it has none or the history has no such transaction.
 pub fn History.mark(self, transaction: Size) -> Mark? {
   claim if transaction < @transactions.size {

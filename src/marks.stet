@@ -22,7 +22,8 @@ pub fn Marks.is_acknowledged(self, transaction: Size) -> Bool {
   @standings[transaction].is_acknowledged
 }
 
-// A final transaction doesn't append, so it's only known to have committed if it was acknowledged.
+// A final transaction doesn't append, so it's only known to have committed if it was acknowledged,
+// or settled as committed.
 pub fn Marks.is_final(self, transaction: Size) -> Bool {
   @standings[transaction].mark is some(:final)
 }

@@ -59,17 +59,19 @@ fn is_lost<K: Key + Copy + Owned>(
   is_owed = match seen_by {
     none => follows(history, read.transaction, append.transaction)
     some(earlier) => history.outcome(append.transaction) == :timed_out
+      and history.fate(append.transaction) != :aborted
       and follows(history, read.transaction, earlier.transaction)
       and sees(history, earlier, append)
   }
 
   is_owed
     and history.mark(read.transaction) is some(:final)
-    and history.outcome(read.transaction) == :committed
+    and history.fate(read.transaction) == :committed
     and misses(history, read, append)
 }
 
-// A transaction that timed out may commit at any later time, so nothing follows it.
+// A transaction that timed out may commit at any later time, so nothing follows it, even once it's
+// settled.
 fn follows<K: Key + Copy + Owned>(history: History<K>, later: Size, earlier: Size) -> Bool {
   if history.outcome(earlier) != :committed { return false }
   match (history.mark(earlier), history.mark(later)) {
@@ -85,7 +87,7 @@ fn surely_committed<K: Key + Copy + Owned>(
   witness: Witness,
   transaction: Size,
 ) -> Bool {
-  history.outcome(transaction) == :committed or witness.sightings.has(transaction)
+  history.fate(transaction) == :committed or witness.sightings.has(transaction)
 }
 
 fn shows_commit<K: Key + Copy + Owned>(
@@ -95,7 +97,8 @@ fn shows_commit<K: Key + Copy + Owned>(
 ) -> Bool {
   sighting.append.transaction == transaction
     and history.outcome(transaction) == :timed_out
-    and history.outcome(sighting.read.transaction) == :committed
+    and history.fate(transaction) != :aborted
+    and history.fate(sighting.read.transaction) == :committed
     and sees(history, sighting.read, sighting.append)
 }
 
@@ -105,8 +108,7 @@ fn has_flaw<K: Key + Copy + Owned>(history: History<K>, read: OpId, flaw: Flaw) 
     :garbage(value) => has(history, read, value) and history.append_of(key, value) is none
     :duplicate(value) =>
       history.find_in(read, value) is some(at) and history.find_in(read, value, at + 1) is not none
-    :aborted(append) =>
-      sees(history, read, append) and history.outcome(append.transaction) == :aborted
+    :aborted(append) => sees(history, read, append) and history.fate(append.transaction) == :aborted
     :partial(seen, missed) => sees(history, read, seen)
       and misses(history, read, missed)
       and seen.transaction == missed.transaction

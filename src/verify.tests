@@ -14,10 +14,14 @@ test shows_flaw {
   "x=1; x+1 timed_out", :garbage(1)                               => false
   "x=1 aborted", :garbage(1)                                      => false
   "x=1 timed_out", :garbage(1)                                    => false
+  "x=1 settled:committed", :garbage(1)                            => true
+  "x=1 settled:aborted", :garbage(1)                              => false
   "x=1,1; x+1", :duplicate(1)                                     => true
   "x=1,2; x+1 x+2", :duplicate(1)                                 => false
   "x=1; x+1 aborted", :aborted(op(1))                             => true
   "x=1; x+1 timed_out", :aborted(op(1))                           => false
+  "x=1; x+1 settled:aborted", :aborted(op(1))                     => true
+  "x=1; x+1 settled:committed", :aborted(op(1))                   => false
   "x=1; y+1 aborted", :aborted(op(1))                             => false
   "x=1; x+1 x+2", :partial(op(1), op(1, 1))                       => true
   "x=1; x+1 y+2", :partial(op(1), op(1, 1))                       => false
@@ -70,6 +74,8 @@ test "a timed-out transaction only counts once a committed one has seen it" {
   expect not accepts("x= y+1; y= x+1 timed_out; x=1", skew)
   expect not accepts("x= y+1; y= x+1 timed_out; x=", skew, [sighting])
   expect not accepts("x= y+1; y= x+1 timed_out; x=1 timed_out", skew, [sighting])
+  expect accepts("x= y+1; y= x+1 timed_out; x=1 settled:committed", skew, [sighting])
+  expect not accepts("x= y+1; y= x+1 timed_out; x=1 settled:aborted", skew, [sighting])
 }
 
 test "a false sighting is rejected, even if the evidence doesn't need it" {
@@ -83,6 +89,7 @@ test "a transaction only precedes another in real time if its commit was acknowl
   expect not accepts("x+1 1..3; x= 3..4", stale)
   expect not accepts("x+1; x= 3..4", stale)
   expect not accepts("x+1 1..2 timed_out; x= 3..4; x=1", stale, [sighting])
+  expect not accepts("x+1 1..2 settled:committed; x= 3..4", stale)
 }
 
 test "evidence that cites the wrong operations, or ones that don't exist, is rejected" {
@@ -103,20 +110,24 @@ test "evidence that cites the wrong operations, or ones that don't exist, is rej
 fn shows_loss(text: Str, seen_by: OpId?) -> Bool { accepts(text, :lost(op(1), op(0), seen_by)) }
 
 test shows_loss {
-  "x+1; final x=", none                           => true
-  "x+1; x=", none                                 => false
-  "1#1 x+1; 1#2 x=", none                         => false
-  "x+1; final x=1", none                          => false
-  "x+1; final y=", none                           => false
-  "x+1; final x= timed_out", none                 => false
-  "x+1 aborted; final x=", none                   => false
-  "x+1 timed_out; final x=; x=1", none            => false
-  "x+1 timed_out; final x=; x=1", op(2)           => true
-  "x+1 timed_out; final x=; x=", op(2)            => false
-  "x+1 timed_out; final x=; final x=1", op(2)     => false
-  "x+1 timed_out; final x=; x=1 timed_out", op(2) => false
-  "x+1 aborted; final x=; x=1", op(2)             => false
-  "x+1 timed_out; final x=", op(2)                => false
+  "x+1; final x=", none                                   => true
+  "x+1; x=", none                                         => false
+  "1#1 x+1; 1#2 x=", none                                 => false
+  "x+1; final x=1", none                                  => false
+  "x+1; final y=", none                                   => false
+  "x+1; final x= timed_out", none                         => false
+  "x+1; final x= settled:committed", none                 => true
+  "x+1; final x= settled:aborted", none                   => false
+  "x+1 settled:committed; final x=", none                 => false
+  "x+1 timed_out; final x=; x=1 settled:committed", op(2) => false
+  "x+1 aborted; final x=", none                           => false
+  "x+1 timed_out; final x=; x=1", none                    => false
+  "x+1 timed_out; final x=; x=1", op(2)                   => true
+  "x+1 timed_out; final x=; x=", op(2)                    => false
+  "x+1 timed_out; final x=; final x=1", op(2)             => false
+  "x+1 timed_out; final x=; x=1 timed_out", op(2)         => false
+  "x+1 aborted; final x=; x=1", op(2)                     => false
+  "x+1 timed_out; final x=", op(2)                        => false
 }
 
 fn shows_missed_commit(text: Str) -> Bool { accepts(text, :missed_commit(op(0), op(2))) }
