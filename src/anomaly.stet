@@ -131,6 +131,31 @@ pub fn Evidence.transactions(self) -> List<Size> {
   }
 }
 
+// Every transaction that a witness cites, whether or not it has to have committed. One may be
+// listed twice.
+internal fn Witness.cited(self) -> List<Size> {
+  others: List<OpId> = match @evidence {
+    :bad_read(_, flaw) => flaw.appends()
+    :disagreement(_, a, _, b) | :went_back(_, a, b) | :lost(_, a, some(b)) => [a, b]
+    :missed_commit(_, append) => [append]
+    :cycle(_) | :lost(_, _, none) => []
+  }
+
+  @evidence.transactions()
+    + others.map(op => op.transaction)
+    + @sightings.map((_, sighting) => sighting.read.transaction)
+    + @sightings.keys()
+}
+
+internal fn Flaw.appends(self) -> List<OpId> {
+  match self {
+    :garbage(_) | :duplicate(_) => []
+    :aborted(a) | :future(a) | :own_missing(a) => [a]
+    :partial(a, b) | :reordered(a, b) => [a, b]
+    :interleaved(a, b, c) => [a, b, c]
+  }
+}
+
 // The name of what this evidence shows, if it's true.
 pub fn Evidence.kind(self) -> Kind {
   match self {

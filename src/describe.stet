@@ -1,7 +1,7 @@
 // Puts a witness into words, quoting the history.
 
 import ./anomaly { Anomaly, Dependency, Flaw }
-import ./history { History, OpId, Span }
+import ./history { History, OpId, Settlement, Span }
 import ./verify { verify }
 
 // A longer list is quoted as its two ends and the values that matter.
@@ -42,6 +42,15 @@ pub fn describe<K: Key + Copy + Owned + Shown>(history: History<K>, anomaly: Ano
     lines.push(sighting_text(history, sighting.read, sighting.append))
   }
 
+  var settled = Map<Size, Settlement>()
+  for transaction in anomaly.witness.cited() {
+    if history.settlement(transaction) is some(settlement) { settled[transaction] = settlement }
+  }
+
+  for transaction in settled.keys().sorted() {
+    lines.push("T{transaction} timed out, and was settled as {settled[transaction].name}.")
+  }
+
   lines.join("\n  ")
 }
 
@@ -66,9 +75,7 @@ fn follows_text<K: Key + Copy + Owned>(history: History<K>, earlier: Size, later
 fn flaw_text<K: Key + Copy + Owned + Shown>(history: History<K>, read: OpId, flaw: Flaw) -> Text {
   values: List<Int> = match flaw {
     :garbage(value) | :duplicate(value) => [value]
-    :aborted(a) | :future(a) | :own_missing(a) => [value_at(history, a)]
-    :partial(a, b) | :reordered(a, b) => [a, b].map(append => value_at(history, append))
-    :interleaved(a, b, c) => [a, b, c].map(append => value_at(history, append))
+    else => flaw.appends().map(append => value_at(history, append))
   }
 
   complaint = match flaw {

@@ -119,3 +119,28 @@ test "a cycle's step names the marks that it rests on" {
       T0 timed out, but it committed: T1 read x as [1], which has T0's 1.
     """
 }
+
+test "a description says how each settled transaction that it names was settled" {
+  expect described("x= y+1 settled:committed; y= x+2 settled:committed; z+1 settled:aborted") == """
+    write skew, which serializable forbids:
+      T0 precedes T1: T0 read x as [], which lacks T1's 2.
+      T1 precedes T0: T1 read y as [], which lacks T0's 1.
+      T0 timed out, and was settled as committed.
+      T1 timed out, and was settled as committed.
+    """
+  expect described("x+1 settled:aborted; x=1 settled:committed") == """
+    aborted read, which read committed forbids:
+      T1 read x as [1], which has T0's 1, though T0 aborted.
+      T0 timed out, and was settled as aborted.
+      T1 timed out, and was settled as committed.
+    """
+}
+
+test "so it does for one whose read only shows that another committed" {
+  expect described("x=9 y+1 timed_out; y=1 settled:committed") == """
+    garbage read, which read committed forbids:
+      T0 read x as [9], which has 9, though nobody appended it.
+      T0 timed out, but it committed: T1 read y as [1], which has T0's 1.
+      T1 timed out, and was settled as committed.
+    """
+}
