@@ -1,5 +1,7 @@
 import random { Rng }
-import ./src/model { Lists, applied, can_explain, list_in, random_history, recorded }
+import ./src/model {
+  Lists, applied, can_explain, list_in, random_history, recorded, settled_at_random,
+}
 import ./src/notation { history_of, op }
 
 // The names of what's found at the strongest level.
@@ -264,6 +266,38 @@ test "a marked history is only accused if the model rejects it, and always if it
   }
 }
 
+// One that's settled as committed may commit after the last reads. Nothing then shows the order of
+// its appends, and the search doesn't try each order as the model does.
+fn has_unread_settled_append(history: History<Text>) -> Bool {
+  reads = history.transactions.filter(each => each.outcome is :committed).flat_map(each => each.ops)
+  for number, transaction in history.transactions {
+    if history.settlement(number) is not some(:committed) { continue }
+    for step in transaction.ops {
+      :append(key, value) = step else continue
+      if not reads.any(
+        read => read is :read(its_key, list) and its_key == key and list.has(value)
+      ) {
+        return true
+      }
+    }
+  }
+
+  false
+}
+
+test "so is a settled one, if the appends that are settled as committed were read too" (seed: u64) {
+  var rng = random.new(seed)
+  for round in 0..40 {
+    ends_with_reads = round % 2 == 0
+    history = settled_at_random(edit rng, random_history(edit rng, ends_with_reads, round >= 20))
+    is_all_read = ends_with_reads and not has_unread_settled_append(history)
+    for level in Level.all {
+      is_clean = check(history, level).is_empty()
+      if is_all_read or not is_clean { expect is_clean == can_explain(history, level) }
+    }
+  }
+}
+
 // Runs a transaction by itself, and fills in its reads.
 fn run_alone(edit state: Lists, take transaction: Transaction<Text>) -> Transaction<Text> {
   for edit step in transaction.ops {
@@ -275,8 +309,9 @@ fn run_alone(edit state: Lists, take transaction: Transaction<Text>) -> Transact
 }
 
 // Three clients take turns, and then come the final reads. A transaction that timed out commits at
-// any later time, or never.
-fn serial_history(edit rng: Rng) -> History<Text> {
+// any later time, or never. `settle_rate` is how many of those are settled, each as it really
+// ended.
+fn serial_history(edit rng: Rng, settle_rate: F64) -> History<Text> {
   var state = Lists(), all = List<Transaction<Text>>(), in_doubt = List<Transaction<Text>>()
   for now in 0..30 {
     is_final = now >= 24
@@ -307,9 +342,17 @@ fn serial_history(edit rng: Rng) -> History<Text> {
     }
   }
 
-  all.append(in_doubt)
-  rng.shuffle(edit all)
-  recorded(all)
+  var ends =
+    all.map(each => (each, Settlement.committed)) + in_doubt.map(each => (each, Settlement.aborted))
+  rng.shuffle(edit ends)
+  var history = recorded(ends.map(end => end.0))
+  for number, (transaction, settlement) in ends {
+    if transaction.outcome is :timed_out and rng.chance(settle_rate) {
+      history.settle(number, settlement) catch e { panic("{e}") }
+    }
+  }
+
+  history
 }
 
 test "a serial history that respects its marks is clean, however late its timeouts commit" (
@@ -317,6 +360,8 @@ test "a serial history that respects its marks is clean, however late its timeou
 ) {
   var rng = random.new(seed)
   for _ in 0..10 {
-    expect check(serial_history(edit rng), :strict_serializable).is_empty()
+    for settle_rate in [0.0, 0.5, 1.0] {
+      expect check(serial_history(edit rng, settle_rate), :strict_serializable).is_empty()
+    }
   }
 }

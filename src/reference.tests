@@ -2,7 +2,7 @@
 // it can judge a long history. It calls nothing of the checker's.
 import graph { Graph }
 import ./anomaly { Level }
-import ./history { History, Op, OpId, Transaction }
+import ./history { History, Op, OpId, Outcome, Transaction }
 import ./model { follows }
 
 // Why one transaction has to precede another, from the strongest reason to the weakest.
@@ -30,13 +30,14 @@ data Sight { read: OpId, key: Text, writers: List<Size>, length: Size }
 pub fn reference_for(history: History<Text>, uses_marks: Bool = false) -> Reference {
   all = history.transactions
   writer_of = writers_in(all)
-  known = known_commits(all, writer_of)
+  ends = ends_in(history)
+  known = known_commits(all, ends, writer_of)
   var reference = Reference { transaction_count: all.size }, sights = List<Sight>()
   for transaction in known {
     for step, op in all[transaction].ops {
       :read(key, list) = op else continue
       read = OpId { transaction, step }
-      match sight_of(all, writer_of, read, key, list) {
+      match sight_of(all, ends, writer_of, read, key, list) {
         some(sight) => sights.push(sight)
         none => reference.flawed.push(read)
       }
@@ -53,7 +54,7 @@ pub fn reference_for(history: History<Text>, uses_marks: Bool = false) -> Refere
   }
 
   if uses_marks {
-    reference.find_losses(all)
+    reference.find_losses(all, ends)
     for sight in sound { reference.judge_turn(all, sight, sound) }
   }
 
@@ -78,12 +79,24 @@ pub fn reference_for(history: History<Text>, uses_marks: Bool = false) -> Refere
   reference
 }
 
-fn Reference.find_losses(edit self, all: [Transaction<Text>]) {
+// How each transaction ended, by its settlement if it has one.
+fn ends_in(history: History<Text>) -> List<Outcome> {
+  var ends = history.transactions.map(transaction => transaction.outcome)
+  for number, edit end in ends {
+    if history.settlement(number) is some(:committed) { end = :committed }
+    if history.settlement(number) is some(:aborted) { end = :aborted }
+  }
+
+  ends
+}
+
+fn Reference.find_losses(edit self, all: [Transaction<Text>], ends: [Outcome]) {
   for reader, transaction in all {
-    if transaction.outcome is not :committed or transaction.mark is not some(:final) { continue }
+    if ends[reader] is not :committed or transaction.mark is not some(:final) { continue }
     for step, op in transaction.ops {
       :read(key, list) = op else continue
       for number, writer in all {
+        if ends[number] is :aborted { continue }
         if appended(writer.ops, key)
             .any(value => not list.has(value) and is_owed(all, writer, key, value)) {
           @lost.add(number)
@@ -200,11 +213,11 @@ fn writers_in(all: [Transaction<Text>]) -> WriterOf {
   writer_of
 }
 
-// Those that were reported as committed, and those that timed out but were seen by one that was.
-fn known_commits(all: [Transaction<Text>], writer_of: WriterOf) -> List<Size> {
+// Those that were reported or settled as committed, and those in doubt that one of them saw.
+fn known_commits(all: [Transaction<Text>], ends: [Outcome], writer_of: WriterOf) -> List<Size> {
   var seen = Set<Size>()
-  for transaction in all {
-    if transaction.outcome is not :committed { continue }
+  for number, transaction in all {
+    if ends[number] is not :committed { continue }
     for op in transaction.ops {
       if op is :read(key, list) {
         seen.extend(list.filter_map(value => writer_of.get((key, value))))
@@ -212,7 +225,7 @@ fn known_commits(all: [Transaction<Text>], writer_of: WriterOf) -> List<Size> {
     }
   }
 
-  List<Size>.filled_by(all.size, number => number).filter(number => match all[number].outcome {
+  List<Size>.filled_by(all.size, number => number).filter(number => match ends[number] {
     :committed => true
     :timed_out => seen.has(number)
     :aborted => false
@@ -222,6 +235,7 @@ fn known_commits(all: [Transaction<Text>], writer_of: WriterOf) -> List<Size> {
 // Rebuilds the list from the transactions that it names, and returns none if that gives another.
 fn sight_of(
   all: [Transaction<Text>],
+  ends: [Outcome],
   writer_of: WriterOf,
   read: OpId,
   key: Text,
@@ -229,7 +243,7 @@ fn sight_of(
 ) -> Sight? {
   writers = Set.of(list.filter_map(value => writer_of.get((key, value))))
     .keys()
-    .filter(writer => writer != read.transaction and all[writer].outcome is not :aborted)
+    .filter(writer => writer != read.transaction and ends[writer] is not :aborted)
   others = writers.flat_map(writer => appended(all[writer].ops, key))
   if list != others + appended(all[read.transaction].ops[..read.step], key) { return none }
   Sight { read, key, writers, length: others.size }

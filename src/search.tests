@@ -1,10 +1,10 @@
 // Compares all that the search reports with src/reference.tests, on short histories and long ones.
-import random
-import ../isolation { check }
+import random { Rng }
+import ../isolation { check, describe }
 import ./anomaly { Dependency, Kind }
 import ./faulty_store { long_history }
 import ./history { OpId, Transaction }
-import ./model { add_marks, random_history, recorded }
+import ./model { add_marks, random_history, recorded, settled_at_random }
 import ./reference { Bond, reference_for }
 import ./wiring { tangled_history }
 
@@ -12,7 +12,25 @@ import ./wiring { tangled_history }
 fn samples(seed: u64) -> List<History<Text>> {
   var rng = random.new(seed)
   short = List.filled_by(10, round => random_history(edit rng, round % 2 == 0))
-  short + List.filled_by(5, _ => tangled_history(edit rng)) + [long_history(edit rng, 120)]
+  tangled = List.filled_by(5, _ => tangled_history(edit rng))
+  tangled + also_settled(edit rng, short + [long_history(edit rng, 120)])
+}
+
+fn also_settled(edit rng: Rng, histories: List<History<Text>>) -> List<History<Text>> {
+  histories + histories.map(history => settled_at_random(edit rng, history))
+}
+
+// Other transactions in place of a history's, each settled as the one with its number was, if it
+// timed out.
+fn settled_like(history: History<Text>, all: [Transaction<Text>]) -> History<Text> {
+  var other = recorded(all)
+  for number, transaction in all {
+    if transaction.outcome is :timed_out and history.settlement(number) is some(settlement) {
+      other.settle(number, settlement) catch e { panic("{e}") }
+    }
+  }
+
+  other
 }
 
 fn marked_samples(seed: u64) -> List<History<Text>> {
@@ -24,7 +42,7 @@ fn marked_samples(seed: u64) -> List<History<Text>> {
     recorded(all)
   })
 
-  short + tangled + [long_history(edit rng, 80, has_marks: true)]
+  tangled + also_settled(edit rng, short + [long_history(edit rng, 80, has_marks: true)])
 }
 
 fn in_order(reads: [OpId]) -> List<OpId> { reads.sorted_by(read => (read.transaction, read.step)) }
@@ -180,7 +198,8 @@ fn needs_marks(kind: Kind) -> Bool { Int(kind) >= Int(Kind.lost_append) }
 
 test "marks add anomalies of their own kinds, and change no other" (seed: u64) {
   for history in marked_samples(seed) {
-    unmarked = recorded(history.transactions.map(each => Transaction { ..each, mark: none }))
+    unmarked =
+      settled_like(history, history.transactions.map(each => Transaction { ..each, mark: none }))
     all = check(history, :strict_serializable)
     expect all.filter(found => not needs_marks(found.kind)) == check(unmarked, :strict_serializable)
     for level in Level.all {
@@ -226,6 +245,34 @@ test "every tangle that marks make gives a witness, and at most one of each kind
       }
 
       for tangle in tangles { already_tangled.add_all(tangle) }
+    }
+  }
+}
+
+test "settling as aborted gives the report that recording an abort would have" (seed: u64) {
+  for history in marked_samples(seed) {
+    var all = copy history.transactions
+    for number, edit transaction in all {
+      if history.settlement(number) is some(:aborted) { transaction.outcome = :aborted }
+    }
+
+    expect check(history, :strict_serializable)
+      == check(settled_like(history, all), :strict_serializable)
+  }
+}
+
+test "a description says how a transaction was settled exactly if its other lines name it" (
+  seed: u64,
+) {
+  for history in marked_samples(seed) {
+    for found in check(history, :strict_serializable) {
+      lines = describe(history, found).lines().map(line => Text(line.trim()))
+      others = lines.filter(line => not line.contains("settled"))
+      words = others.join(" ").replace("'s", "").replace(":", "")
+      named = Set.of(words.words().filter_map(word => (try word.strip_prefix("T")).to_int()))
+      expect lines[others.size..] == named.keys().sorted().filter_map(number => {
+        Text("T{number} timed out, and was settled as {(try history.settlement(number)).name}.")
+      })
     }
   }
 }
