@@ -1,5 +1,5 @@
 // Times a shape of history at two sizes, and has the pieces that shapes are made of.
-import isolation { Anomaly, History, Kind, Op, Outcome, Transaction, check, describe }
+import isolation { Anomaly, History, Kind, Op, Outcome, Settlement, Transaction, check, describe }
 
 // A large history is compared with this many small ones. In linear time the two would take equally
 // long, and in quadratic time the large one would take this many times as long.
@@ -29,31 +29,42 @@ fn is_met(expected: Expected, anomalies: [Anomaly]) -> Bool {
 
 pub fn large_size() -> Size { Env.args().first()?.to_int() else 100_000 }
 
-// Both times are from the start, and so include recording the history.
+// Both times are from the start, and so include recording and settling the history.
 data Run { anomalies: List<Anomaly>, until_checked: Duration, until_described: Duration }
 
 // Does all that a user would with a history. Describing an anomaly verifies it too.
-fn run<K: Key + Copy + Owned + Shown>(transactions: [Transaction<K>]) -> Run {
+fn run<K: Key + Copy + Owned + Shown>(
+  transactions: [Transaction<K>],
+  settled_as: Settlement?,
+) -> Run {
   start = Clock.monotonic()
   var history = History<K>.new()
   for transaction in transactions { history.add(transaction) }
+  if settled_as is some(settlement) {
+    for number, transaction in transactions {
+      if transaction.outcome is :timed_out { history.settle(number, settlement) }
+    }
+  }
+
   anomalies = check(history, :strict_serializable)
   until_checked = Clock.monotonic() - start
   for found in anomalies { _ = describe(history, found) }
   Run { anomalies, until_checked, until_described: Clock.monotonic() - start }
 }
 
-// `shape` makes about as many transactions as it's asked for, or as many steps of one.
+// `shape` makes about as many transactions as it's asked for, or as many steps of one. With
+// `settled_as`, all that timed out are settled once they're recorded.
 pub fn time_check<K: Key + Copy + Owned + Shown, E>(
   name: Str,
   expected: Expected,
   shape: fn(Size) -> List<Transaction<K>> fails E,
+  settled_as: Settlement? = none,
 ) {
   (small, large) = (shape(large_size() / parts), shape(large_size()))
   var slowdown = F64.infinity()
   for _ in 0..max_tries {
-    in_parts = List.filled_by(parts, _ => run(small))
-    Run { anomalies, until_checked, until_described } = run(large)
+    in_parts = List.filled_by(parts, _ => run(small, settled_as))
+    Run { anomalies, until_checked, until_described } = run(large, settled_as)
     if not is_met(expected, anomalies) {
       kinds = Set.of(anomalies.map(found => Text(found.kind.name))).keys()
       fail Unexpected { name, kinds: kinds.join(" "), count: anomalies.size }
