@@ -1,13 +1,18 @@
 // This file is only here for its proofs. A generic function is proved for the types that it's
 // called with, so these cover keys of Text. The demo covers a record, and test/large.stet Int.
 import ./isolation {
-  Anomaly, History, Level, Mark, Options, Outcome, Plan, Span, Transaction, Workload, check, verify,
+  Anomaly, History, Level, Mark, Options, Outcome, Plan, Settlement, Span, Transaction, Workload,
+  check, verify,
 }
 import ./src/execution { Execution }
 import ./src/verify as verifier
 
 pub fn add(edit history: History<Text>, take transaction: Transaction<Text>) {
   history.add(transaction)
+}
+
+pub fn settle(edit history: History<Text>, transaction: Int, settlement: Settlement) {
+  history.settle(transaction, settlement)
 }
 
 pub fn new_workload(take key_of: fn(Int) -> Text, options: Options) -> Workload<Text> {

@@ -190,6 +190,9 @@ pub fn History.add(edit self, take transaction: Transaction<K>) -> ignorable Siz
     identical(self, old self)
   }
 
+  // No settlement changes, so the new transaction has none.
+  claim every other: Size { @settlement(other) == (old self).settlement(other) }
+
   @check_mark(transaction)
   number = @transactions.size
   var added = Map<(K, Int), OpId>()
@@ -252,6 +255,21 @@ fn History.check_mark(self, transaction: Transaction<K>) fails ReusedTurn | Fina
 // history is then unchanged.
 pub fn History.settle(edit self, transaction: Int, settlement: Settlement)
     fails NoSuchTransaction | NotTimedOut | AlreadySettled {
+  claim succeeds
+    == (0 <= transaction < old @transactions.size
+      and (old self).outcome(transaction) == :timed_out
+      and (old self).settlement(transaction) is none)
+  claim if fails { identical(self, old self) }
+  claim identical(@transactions, old @transactions)
+  claim every other: Size {
+    @settlement(other)
+      == if succeeds and other == transaction {
+        some(settlement)
+      } else {
+        (old self).settlement(other)
+      }
+  }
+
   outcome = @transactions.get(transaction)?.outcome else fail NoSuchTransaction { transaction }
   if outcome is not :timed_out { fail NotTimedOut { transaction, outcome } }
   if @settlements[transaction] is some(earlier) {
