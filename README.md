@@ -57,9 +57,32 @@ Any source of numbers will do if at least 16 neighboring bits of each are random
 
 The verdict is only as true as the history:
 - Start with empty lists, and record every transaction that was sent, in any order.
-- Report `:aborted` only if the transaction certainly took no effect. If in doubt, report `:timed_out`.
+- Report `:aborted` only if the transaction certainly took no effect. If in doubt, report `:timed_out`, and settle it if you find out later.
 - Don't retry a plan. Take the next one, since a history refuses a value that its key has already been given.
 - For strict serializability, give each transaction a `Span`, from one clock that all clients share. One without a span isn't held to real time.
+
+## Settling a transaction that timed out
+If the store's log or a late reply tells you how one ended, settle it by its number, at any time.
+```stet
+import you/isolation { History, Transaction, check, describe }
+
+fn main() {
+  var history = History<Text>.new()
+  writer = history.add(Transaction { ops: [:append("x", 1)], outcome: :timed_out })
+  history.add(Transaction { ops: [:read("x", [1])], outcome: :committed })
+  history.settle(writer, :aborted)
+  for found in check(history, :read_committed) { Console.print(describe(history, found)) }
+}
+```
+```text
+aborted read, which read committed forbids:
+  T1 read x as [1], which has T0's 1, though T0 aborted.
+  T0 timed out, and was settled as aborted.
+```
+- Settled as `:aborted`, it took no effect, and its own reads aren't held against the store.
+- Settled as `:committed`, it's held to its reads and can be part of a cycle, even if nobody has read its appends. It still isn't acknowledged, since it may have committed at any later time.
+
+A settlement is taken on trust, so a wrong one can get a sound store accused. The transaction keeps all that was recorded with it, so `history.outcome(writer)` is still `:timed_out`, and `history.settlement(writer)` says how it was settled. `settle` takes constant time. It refuses a number that the history doesn't have (`NoSuchTransaction`), a transaction that didn't time out (`NotTimedOut`), and one that's already settled (`AlreadySettled`).
 
 ## Holding a store to its commits
 Without a clock, no level says that a read is up to date. So a store could drop a commit that it acknowledged, or hide it from the client that made it. To catch that, give a transaction one of two marks.
@@ -92,13 +115,13 @@ missed own commit, which read committed forbids:
 | `Mark.turn(client, turn)` | The client began it after its lower turns had ended or timed out. Turns may have gaps, and be added in any order | That client's acknowledged lower turns |
 | `Mark.final` | It began after the store had recovered, and every transaction that isn't final had ended or timed out | Every acknowledged transaction that isn't final |
 
-`add` refuses a second transaction with the same client and turn (`ReusedTurn`), and a final one that appends (`FinalAppend`). Nothing follows a timed-out transaction, which may commit late, even between two final reads.
+`add` refuses a second transaction with the same client and turn (`ReusedTurn`), and a final one that appends (`FinalAppend`). Nothing follows a timed-out transaction, which may commit late, even between two final reads. Settling it doesn't change that.
 
 If T follows S and commits, it commits after S. At read committed, each of T's reads has every value that S appended to that key or read there. From snapshot isolation up, T's snapshot includes S's commit. Marks only add to a report, and these are the anomalies that they can add:
 
 | Anomaly | Forbidden from | What it is |
 |-|-|-|
-| `lost_append` | `read_committed` | An acknowledged final read lacks an acknowledged append, or a timed-out one that an acknowledged transaction that isn't final has read. It's reported once for each transaction that lost anything |
+| `lost_append` | `read_committed` | A final read that's acknowledged, or settled as committed, lacks an acknowledged append. Or it lacks a timed-out one that an acknowledged transaction that isn't final has read, and that isn't settled as aborted. It's reported once for each transaction that lost anything |
 | `missed_own_commit` | `read_committed` | A client's read lacks an append by a turn that it follows |
 | `non_monotonic_read` | `read_committed` | A client's read isn't that, but lacks a value that a turn that it follows read from that key |
 | `causal_cycle` | `read_committed` | A cycle that needs the marks, and has no missed append |
@@ -125,9 +148,10 @@ Inferring dependencies takes time roughly linear in the history's size. A millio
 Verifying or describing a witness is quick however long the lists that it cites, since a history indexes each list of over 4,096 values. That doubles the memory that those lists take.
 
 ## What's proved
-- If `verify` accepts a witness, however it was made, no execution at its level or a stronger one explains the history. Such an execution keeps what the marks promise, and may commit a timed-out transaction late or not at all. `verify` never panics.
-- So `check` never accuses a store falsely, and never accuses a serial history. (The serial order has to respect the marks, and at the strict level the spans.) This is checked on every call: `check` verifies each witness, and would panic rather than return a bad one.
-- A history never has two appends of one value to a key, two transactions with one client and turn, or a final one that appends. `add` refuses a transaction only if it would break one of those rules, and then changes nothing. Otherwise it stores the transaction as it's given.
+- If `verify` accepts a witness, however it was made, no execution at its level or a stronger one explains the history. Such an execution keeps what the marks promise, and may commit a timed-out transaction late or not at all. If that's settled, it ends as it was settled, though a commit may still be late. `verify` never panics.
+- So `check` never accuses a store falsely, and never accuses a serial history. (The serial order has to respect the marks and the settlements, and at the strict level the spans.) This is checked on every call: `check` verifies each witness, and would panic rather than return a bad one.
+- A history never has two appends of one value to a key, two transactions with one client and turn, or a final one that appends. `add` refuses a transaction only if it would break one of those rules, and then changes nothing. Otherwise it stores the transaction as it's given, and changes no settlement.
+- `settle` accepts exactly the transactions that timed out and aren't yet settled. It records that one settlement as it's given, and changes no other, nor anything that a transaction was recorded with. A refusal changes nothing.
 - A workload never gives the same value twice, and each plan has from one to `max_steps` requests. The compiler checks that it reads no clock or random source of its own.
 - `Plan.observed` records the outcome, the span and the mark as they're given, every append, and each answered read with its own list, all in the plan's order and with nothing added. It fails exactly when there are more lists than reads, or fewer for a transaction that committed.
 
@@ -139,13 +163,14 @@ The proofs are checked for keys of Text and a record, and all but `Plan.observed
 
 ## What's only tested
 - That anomalies are found, and that `check` doesn't panic. The proofs would hold if it found nothing.
-  - On random histories of up to six transactions that end by reading every list, with marks or without, it accuses exactly those that a search of all commit orders can't explain (src/model.tests).
+  - On random histories of up to six transactions that end by reading every list, with marks or without, it accuses exactly those that a search of all commit orders can't explain (src/model.tests). So it does with settlements, if the appends that are settled as committed have all been read.
   - On random histories of up to 120, it agrees with a plain reference that works out the dependency between every pair (src/reference.tests). It reports the same bad reads, each level's graph has the same paths, and every group of cycles gives a witness.
   - On marked histories of up to 83, it names the same lost transactions and the same clients' reads as that reference, each once. Taking the marks off removes only the anomalies that need them.
-  - At 100,000 transactions, it finds the number and kind of anomalies that were planted (test/large.stet and test/large_marked.stet).
+  - Both comparisons with the reference cover settled histories too. Settling a transaction as aborted gives the report that recording it as aborted would have.
+  - At 100,000 transactions, it finds the number and kind of anomalies that were planted (the three scripts in test/).
 - That the proofs' levels allow every execution that the search of commit orders finds.
 - That each step of a cycle is the strongest dependency there is, and that no transaction could be dropped from it without making the anomaly milder. Where up to 32 transactions have dependencies of one kind, each on a key of its own, the witness is their shortest cycle. In general a shorter one may exist.
-- That the time is roughly linear. For each of 36 shapes, those two scripts fail if a history of 100,000 transactions or steps takes over ten times as long as 100 histories of 1,000. They time recording and checking, both with and without describing every anomaly. That catches a quadratic step on those shapes, and not a constant slowdown.
+- That the time is roughly linear. For each of 40 shapes, those scripts fail if a history of 100,000 transactions or steps takes over ten times as long as 100 histories of 1,000. They time recording, settling and checking, both with and without describing every anomaly. That catches a quadratic step on those shapes, and not a constant slowdown.
 - That the generator's choices of lengths, keys and operations follow the options, and that none can be told from the one before it. This is tested statistically, with 16 random bits at any position and with generated congruential generators (src/workload.tests). With six common sources, the demo's lost updates and write skews are found (demo/players.tests).
 - That a refusal gives the right reason.
-- An anomaly's name within its level, and the wording of witnesses.
+- An anomaly's name within its level, and the wording of witnesses, which includes saying how a transaction was settled.
