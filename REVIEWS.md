@@ -15,6 +15,10 @@ All of it went through a separate program that imports the package.
   on two keys, and a long cycle among many losses. Each took roughly linear time.
 - Extreme Ints as values, clients, turns, times and numbers to settle; empty transactions; empty,
   non-ASCII and tuple keys; extreme `Options`; constant sources; and README.md's examples.
+- On 2027-01-07, with a new caller: the bug below up to n = 8,000, and each gap, which all came out
+  the same. Four settled shapes of 100,000 or more transactions took under 5 s each. Another 60,000
+  small histories were compared at each level with a second search of all commit orders. There was
+  no false accusation. Six bad ones passed, all at snapshot isolation and with unread appends (gap 4).
 
 ### Bug: describing takes quadratic time and space when a timed-out append is duplicated
 **Input.** `y+1; y+2; y+3; y=1,2 x+4 timed_out; x=4,4,…,4`, with n copies of 4, and then n
