@@ -148,18 +148,19 @@ Inferring dependencies takes time roughly linear in the history's size. A millio
 Verifying or describing a witness is quick however long the lists that it cites, since a history indexes each list of over 4,096 values. That doubles the memory that those lists take.
 
 ## What's proved
-- If `verify` accepts a witness, however it was made, no execution at its level or a stronger one explains the history. Such an execution keeps what the marks promise, and may commit a timed-out transaction late or not at all. If that's settled, it ends as it was settled, though a commit may still be late. `verify` never panics.
-- So `check` never accuses a store falsely, and never accuses a serial history. (The serial order has to respect the marks and the settlements, and at the strict level the spans.) This is checked on every call: `check` verifies each witness, and would panic rather than return a bad one.
+The proofs rule out false accusations. They don't say that any anomaly is found, so a clean report proves nothing. They take the history as true, with its spans, marks and settlements. They also take the levels as src/execution.stet defines them. That those definitions allow all that a sound store may do is only tested.
+- If `verify` accepts a witness, however it was made, no store that keeps that level or a stronger one could have given the history. A transaction that timed out may have committed late or never. Once it's settled, it ended as it was settled, though its commit may still have been late. `verify` never panics.
+- So `check` never accuses a store falsely. Nor does it accuse transactions that ran one at a time, in an order that respects their marks and settlements, and at the strict level their spans. This is checked on every call: `check` verifies each witness, and would panic rather than return a bad one.
 - A history never has two appends of one value to a key, two transactions with one client and turn, or a final one that appends. `add` refuses a transaction only if it would break one of those rules, and then changes nothing. Otherwise it stores the transaction as it's given, and changes no settlement.
 - `settle` accepts exactly the transactions that timed out and aren't yet settled. It records that one settlement as it's given, and changes no other, nor anything that a transaction was recorded with. A refusal changes nothing.
-- A workload never gives the same value twice, and each plan has from one to `max_steps` requests. The compiler checks that it reads no clock or random source of its own.
+- A workload never gives the same value twice, and each plan from `next` has from one to `max_steps` requests. The compiler checks that it reads no clock or random source of its own. That `final_reads` covers every key is only tested.
 - `Plan.observed` records the outcome, the span and the mark as they're given, every append, and each answered read with its own list, all in the plan's order and with nothing added. It fails exactly when there are more lists than reads, or fewer for a transaction that committed.
 
-Two steps of the search are proved by themselves. What feeds them, and what uses their answers, is only tested.
-- The edges for real time lead from each transaction to every one that began after it finished, however many finish in between. Which spans count is only tested.
-- For each kind at a tangle's level, the cycle that's kept is no longer than any of that kind that its searches found, once they're shortened. The searches and the shortening are only tested, and so is leaving out of the search with marks the cycles that don't need them.
+Two steps of the search for cycles are proved too. The rest of it is only tested, including what feeds these steps and what uses their answers.
+- The step that orders transactions by real time puts each before every one that began after it finished. Which transactions' spans count is only tested.
+- Among transactions that all depend on each other, a level's search may find several cycles of a kind that first appears at that level. It keeps the shortest of those. Finding and shortening them is only tested, and so is deciding which of them need marks.
 
-The proofs are checked for keys of Text and a record, and all but `Plan.observed`'s for Int too.
+The proofs are checked with sample key types and sources of numbers, and not with yours. The key types are Text, Int and a record.
 
 ## What's only tested
 - That anomalies are found, and that `check` doesn't panic. The proofs would hold if it found nothing.
