@@ -65,3 +65,72 @@ could let a faulty store pass.
 4. **Snapshot isolation misses a conflict between appends that nobody read,** with or without
    settlements. `x= y+1 z+2; y= x+3 z+4` is clean at that level, though the two overlap and both
    append to z. Reading z reveals it.
+
+## 2027-01-07, at 69e0fa3
+The code is as it was in the review above, so its bug and gaps still stand. The notation is the same.
+
+### What was tried
+All of it went through a separate program that imports the package.
+- 60,000 generated workloads of up to 600 transactions, with interleaved clients, late commits and
+  settlements. They ran against sound stores, and ones that drop, repeat, misplace or roll back
+  appends, lag, or apply aborted transactions. There was no panic, and no sound store was accused.
+  The weakest level accused was the same after shuffling a history, or joining it to a copy on other
+  keys. The kinds were the same after renaming keys and values, and in 3,000 of them after padding
+  each list to about 4,096. Earlier witnesses outlived settling as NOTES.md says.
+- 60 million random witnesses, given to `verify` and `describe`. Neither panicked, and `check` had
+  accused the history of each of the 845 that verified.
+- Times for stores that split in two, forget or keep nothing, and for one hot key, transactions of
+  2,000 steps and dense conflicts. That found the bug below.
+- Bool, optional, list, variant and megabyte keys; tasks that add and settle at once; a copied
+  history; the demo; and `stet release` of a caller. All were right.
+
+### Bug: `check` takes quadratic time when many transactions conflict on a few keys
+**Input.** Either of these, in which every transaction commits:
+- A. n plans from `Workload<Int>`, with `Options { live_keys: 1, appends_per_key: none }` and
+  `random.new(1)`, and then its final reads. The store acknowledges each commit and keeps nothing, so
+  a read has only its own transaction's appends. Plan i has the span 2i..2i+1. Check it at
+  `strict_serializable`. A store that freezes after 20 commits is as slow, up to the 200,000 tried.
+- B. For each i below n, `[:read(i % 3, []), :append((i + 1) % 3, i)]`, with no spans or marks. Check
+  it at `serializable`.
+
+**Right answer.** The report in seconds. No list is long, so the history's size is linear in n.
+SPEC.md lets classifying cycles cost more than linear time. But this is minutes of work on the
+package's own workload, against a store with a plain fault. README.md has the time as roughly linear,
+with about a minute for the slowest million that was tried, and NOTES.md gives up finding the
+shortest cycle so as to avoid quadratic time.
+
+**What it did.** It gave a `lost_update` and a `stale_read` for A, and a `write_skew` for B, which
+are right. But doubling n takes about four times as long.
+
+| n | A | A with 8 live keys | B |
+|-|-|-|-|
+| 100,000 | 3.2 s | 1.0 s | 3.9 s |
+| 200,000 | 12 s | 3.5 s | 16 s |
+| 400,000 | 58 s | 14 s | 64 s |
+| 1,000,000 | 404 s | 79 s | 408 s |
+
+At a million, A takes 1.3 s at `serializable`, and 2.2 s with the default `Options`.
+
+### More gaps for the owner to decide
+The documents allow each of these, so none is counted as a bug. Each was run.
+
+5. **README.md's "Testing a store" passes a store that loses everything.** Empty its store just
+   before the final reads, and it's still clean at every level, since the example gives them no mark
+   or span. With `Mark.final`, it has 758 anomalies. Users are likely to copy that example. Nor does
+   `strict_serializable` say that it had no spans to go on: `x+1; x=` is clean there.
+6. **A final read that aborts or times out checks nothing, and nothing says so.**
+   `x+1; x= final aborted` and `x+1; x= final timed_out` are clean at every level. Such a read has
+   to be run again, but README.md's only advice is "Don't retry a plan".
+7. **A transaction that aborts may be shown anything.** `x=9 aborted`, `x+1 aborted; x=1 aborted`
+   and `x+1 y+1; x=1 y= aborted` are clean at every level. That matters to SPEC.md's game server,
+   whose code acts on what it reads before it aborts.
+8. **A store that merges concurrent appends is accused at snapshot isolation, of a read skew.**
+   `y= x+1; x+2 y+3; x=2,1 y=3` gives one, though every read is of one snapshot. The description
+   doesn't name the rule that was broken, which is that two that append to x can't overlap.
+9. **A ring that's built for the purpose also takes quadratic time,** which a store is unlikely to
+   produce. Take 4n transactions in a ring, in groups a, b, c, d, where e is the next group's a. Each
+   dependency has a key of its own, and a further transaction that reads all of it. a misses b's
+   append. b appends before c, c before d, and d before e. Then c misses e's append, and a and b
+   each append before e, with five other writers ahead of e on each of those three keys. At
+   `strict_serializable`, n = 1,000 takes 12 s, and n = 4,000 (104,000 transactions) takes 199 s. If
+   c appends before e instead of missing it, that takes 1.8 s.
