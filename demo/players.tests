@@ -1,4 +1,5 @@
-import isolation { Kind, Level, check }
+import isolation { Kind, Level, Transaction, check }
+import random
 import ../src/sources { Common }
 
 test "a store is never accused at the level that it gives" (seed: u64, is_crowded: Bool) {
@@ -13,6 +14,29 @@ test "a store is caught at the next level up" {
   claimed = Level.all[weak + 1]
   anomalies = check(play(Game.new(Level.all[weak]), 2000, seed: each(1, 2, 3)), claimed)
   expect not anomalies.is_empty() and anomalies.all(found => found.kind.level == claimed)
+}
+
+test "a store that loses any acknowledged deposit at the end is caught at every level" (seed: u64) {
+  count = 50
+  var all = copy play(Game.new(:strict_serializable), count, seed).transactions
+  last_reads = all.split_off(count)
+  chests = last_reads.filter(it => it.outcome is :committed).flat_map(it => it.ops)
+  deposits = all.filter(it => it.outcome is :committed).flat_map(it => it.ops).filter_map(op => {
+    :append(chest, item) = op else return none
+    if chests.any(read => read is :read(its, _) and its == chest) { item } else { none }
+  })
+
+  var rng = random.new(seed), history = History<Chest>.new()
+  lost = rng.choice(deposits) else return
+  for transaction in all { history.add(transaction) }
+  for transaction in last_reads {
+    [:read(chest, items)] = transaction.ops else panic("a final read has one step")
+    history.add(Transaction { ..transaction, ops: [:read(chest, items.filter(it => it != lost))] })
+  }
+
+  for level in Level.all {
+    expect check(history, level).count(found => found.kind is :lost_append) == 1
+  }
 }
 
 fn found_with(common: Common, level: Level) -> List<Kind> {

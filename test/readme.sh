@@ -27,3 +27,11 @@ printed=$(run_with "")
 printed=$(run_with "store.clear()")
 [ "$(echo "$printed" | sed -n 1p)" = "758 anomalies" ] || fail "the emptied store got: $printed"
 [ "$(echo "$printed" | grep -c '^lost append')" = 758 ] || fail "758 losses weren't described"
+
+# The least that a store can lose is one value, from any list. Each seed draws another.
+for seed in 1 2 3 4 5; do
+  printed=$(run_with "var drawn = random.new($seed)
+  keys = store.keys().filter(key => not store[key].is_empty())
+  _ = store[keys[drawn.below(keys.size)]].pop()")
+  [ "$(echo "$printed" | grep -c '^lost append')" = 1 ] || fail "seed $seed's loss got: $printed"
+done
