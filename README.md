@@ -26,12 +26,12 @@ An empty result means only that nothing was found. `verify(history, anomaly)` ch
 ## Testing a store
 ```stet
 import random
-import you/isolation { History, Plan, Transaction, Workload, check }
+import you/isolation { History, Mark, Plan, Transaction, Workload, check, describe }
 
 fn key_of(number: Int) -> Text { "list-{number}" }
 
 // Your code goes here. This store runs one transaction at a time, so it passes.
-fn run(edit store: Map<Text, List<Int>>, plan: Plan<Text>) -> Transaction<Text> {
+fn run(edit store: Map<Text, List<Int>>, plan: Plan<Text>, mark: Mark? = none) -> Transaction<Text> {
   var lists = List<List<Int>>()
   for request in plan.requests {
     match request {
@@ -40,15 +40,20 @@ fn run(edit store: Map<Text, List<Int>>, plan: Plan<Text>) -> Transaction<Text> 
     }
   }
 
-  plan.observed(lists, :committed)
+  plan.observed(lists, :committed, mark: mark)
 }
 
 fn main() {
   var workload = Workload<Text>.new(key_of), rng = random.new(1)
   var store = Map<Text, List<Int>>(), history = History<Text>.new()
   for _ in 0..1000 { history.add(run(edit store, workload.next(() => rng.next()))) }
-  for plan in workload.final_reads() { history.add(run(edit store, plan)) }
-  Console.print("{check(history, :serializable).size} anomalies")
+
+  // Let the store recover first. Without the mark, a store that has lost everything would pass.
+  for plan in workload.final_reads() { history.add(run(edit store, plan, Mark.final)) }
+
+  anomalies = check(history, :serializable)
+  Console.print("{anomalies.size} anomalies")
+  for found in anomalies { Console.print(describe(history, found)) }
 }
 ```
 demo/ does the same with interleaved players, aborts and timeouts, against stores at four levels. `Options` sets how many keys are in use, how long transactions are, the share of reads, and when a key is replaced by a fresh one.
@@ -168,10 +173,11 @@ The proofs are checked with sample key types and sources of numbers, and not wit
   - On random histories of up to 120, it agrees with a plain reference that works out the dependency between every pair (src/reference.tests). It reports the same bad reads, each level's graph has the same paths, and every group of cycles gives a witness.
   - On marked histories of up to 83, it names the same lost transactions and the same clients' reads as that reference, each once. Taking the marks off removes only the anomalies that need them.
   - Both comparisons with the reference cover settled histories too. Settling a transaction as aborted gives the report that recording it as aborted would have.
-  - At 100,000 transactions, it finds the number and kind of anomalies that were planted (the three scripts in test/).
+  - At 100,000 transactions, it finds the number and kind of anomalies that were planted (the three large scripts in test/).
 - That the proofs' levels allow every execution that the search of commit orders finds.
 - That each step of a cycle is the strongest dependency there is, and that no transaction could be dropped from it without making the anomaly milder. Where up to 32 transactions have dependencies of one kind, each on a key of its own, the witness is their shortest cycle. In general a shorter one may exist.
 - That the time is roughly linear. For each of 40 shapes, those scripts fail if a history of 100,000 transactions or steps takes over ten times as long as 100 histories of 1,000. They time recording, settling and checking, both with and without describing every anomaly. That catches a quadratic step on those shapes, and not a constant slowdown.
 - That the generator's choices of lengths, keys and operations follow the options, and that none can be told from the one before it. This is tested statistically, with 16 random bits at any position and with generated congruential generators (src/workload.tests). With six common sources, the demo's lost updates and write skews are found (demo/players.tests).
+- That the example in "Testing a store" passes its sound store, and names what that store loses if it's emptied or drops one value before the final reads (test/readme.sh). The demo catches a dropped value too.
 - That a refusal gives the right reason.
 - An anomaly's name within its level, and the wording of witnesses, which includes saying how a transaction was settled.

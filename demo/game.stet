@@ -8,6 +8,9 @@ pub Chest is Shown {
   fn text(self) -> Text { "chest {@number}" }
 }
 
+// How many commits a replica may be behind.
+const replica_lag = 5
+
 // An item's version is the number of commits there had been before its own.
 type Item { id: Int, version: Int }
 
@@ -20,9 +23,12 @@ pub fn Game.new(level: Level) -> Game { Game { level } }
 
 pub fn Game.begin(self) -> Session {
   // A snapshot from a replica that lags is still serializable, but not strictly.
-  lag = if @level is :serializable { 5 } else { 0 }
+  lag = if @level is :serializable { replica_lag } else { 0 }
   Session { snapshot: @version - lag }
 }
+
+// Commits nothing, often enough that even a replica that lags has every deposit.
+pub fn Game.catch_up(edit self) { @version += replica_lag }
 
 pub fn Game.open(self, edit session: Session, chest: Chest) -> List<Int> {
   session.opened.push(chest)

@@ -1,5 +1,5 @@
 // Runs a workload against the game, as several players whose steps are interleaved at random.
-import isolation { History, Options, Outcome, Plan, Span, Workload }
+import isolation { History, Mark, Options, Outcome, Plan, Span, Workload }
 import random { Rng }
 import ./game { Chest, Game, Session }
 
@@ -10,6 +10,7 @@ type Turn {
   plan: Plan<Chest>,
   session: Session,
   started: Int,
+  mark: Mark?,
   step: Size = 0,
   lists: List<List<Int>> = [],
 }
@@ -46,17 +47,20 @@ fn play_from(
   }
 
   while not turns.is_empty() { run.finish_one(edit turns) }
+
+  // The mark is what holds the game to every deposit that it acknowledged.
+  run.game.catch_up()
   for plan in workload.final_reads() {
-    turns.push(run.begin(plan))
+    turns.push(run.begin(plan, Mark.final))
     run.finish_one(edit turns)
   }
 
   run.history
 }
 
-fn Run.begin(edit self, take plan: Plan<Chest>) -> Turn {
+fn Run.begin(edit self, take plan: Plan<Chest>, mark: Mark? = none) -> Turn {
   @now += 1
-  Turn { plan, session: @game.begin(), started: @now }
+  Turn { plan, session: @game.begin(), started: @now, mark }
 }
 
 // Lets random players take a step each, until one of them has none left.
@@ -86,8 +90,6 @@ fn Run.finish(edit self, turn: Turn) {
     else => if @game.commit(turn.session) { :committed } else { :aborted }
   }
 
-  @history.add(turn.plan.observed(turn.lists, outcome, Span {
-    started: turn.started,
-    finished: @now,
-  }))
+  span = Span { started: turn.started, finished: @now }
+  @history.add(turn.plan.observed(turn.lists, outcome, span, turn.mark))
 }
