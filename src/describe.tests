@@ -90,6 +90,15 @@ test "a loss says why the append was owed" {
     """
 }
 
+test "a loss of half of a commit cites the read of the other half" {
+  expect described("x+1 y+2 timed_out; x=1; x=1 final; y= final") == """
+    lost append, which read committed forbids:
+      T0 timed out, but it committed: T1 read x as [1], which has T0's 1.
+      T1 was acknowledged, and T3 is final.
+      T3 read y as [], which lacks T0's 2.
+    """
+}
+
 test "a client's read is explained by its turns" {
   expect described("7#5 x= y+2 timed_out; 7#1 x+1; y=2") == """
     missed own commit, which read committed forbids:

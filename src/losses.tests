@@ -26,6 +26,22 @@ test "a timed-out append is owed once a transaction that isn't final has read it
     == [Evidence.lost(op(3), op(0), op(2))]
 }
 
+test "so are all of its transaction's others, so half of a commit can't vanish" {
+  (ending, level) = (each("timed_out", "settled:committed"), each(Level.all))
+  expect report_of("x+1 y+2 {ending}; x=1; x=1 final; y= final", level)
+    == [Evidence.lost(op(3), op(0, 1), op(1))]
+  expect report_of("x+1 y+2 {ending}; x=1; x= final; y= final", level)
+    == [Evidence.lost(op(2), op(0), op(1))]
+}
+
+test "but none is if it's settled as aborted, or may have committed between two final reads" {
+  level = each(Level.all)
+  expect report_of("x+1 y+2 settled:aborted; x=1; x=1 final; y= final", level)
+    == [Evidence.bad_read(op(1), :aborted(op(0))), :bad_read(op(2), :aborted(op(0)))]
+  ending = each("timed_out", "settled:committed")
+  expect report_of("x+1 y+2 {ending}; x=1 final; y= final", level).is_empty()
+}
+
 test "nor is it owed for a timed-out reader's sake, even one that committed" {
   expect report_of("x+1 timed_out; x=1 y+2 timed_out; y=2; final x=", each(Level.all)).is_empty()
 }
