@@ -83,6 +83,8 @@ test first_broken {
 test "the model holds a store to its marks" {
   expect first_broken("x+1; final x=") == :read_committed
   expect first_broken("x+1 timed_out; final x=; final x=1") is none
+  expect first_broken("x+1 y+2 timed_out; x=1; final y=") == :read_committed
+  expect first_broken("x+1 y+2 timed_out; final x=1; final y=") is none
   expect first_broken("1#1 x+1; 1#2 x=") == :read_committed
   expect first_broken("1#1 x+1 timed_out; 1#2 x=; x=1") is none
   expect first_broken("x+1; 1#1 x=1; 1#2 x=") == :read_committed

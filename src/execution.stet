@@ -13,6 +13,8 @@ pub data Execution {
   snapshots: Map<Size, Size>,
   // Under read committed, how many of them each read sees.
   views: Map<OpId, Size>,
+  // Under read committed, the transactions that the final reads have whole.
+  before_finals: Set<Size>,
 }
 
 // Whether the execution keeps its level's rules, and gives the outcomes and the lists in the
@@ -23,7 +25,9 @@ pub spec fn Execution.explains<K: Key + Copy + Owned>(self, history: History<K>)
     and (every a: OpId, b: OpId { @keeps_writers_apart(history, a, b) })
     and (every a: Size, b: Size { @keeps_real_time(history, a, b) })
     and (every a: Size, b: Size { @keeps_marks(history, a, b) })
-    and every a: OpId, b: OpId { @keeps_values(history, a, b) }
+    and (every a: OpId, b: OpId { @keeps_values(history, a, b) })
+    and (every read: OpId, append: OpId { @lists_before_finals(history, read, append) })
+    and every read: OpId, append: OpId { @keeps_commits_whole(history, read, append) }
 }
 
 // No transaction commits twice. One that timed out may commit or not, unless it's settled. Settling
@@ -141,6 +145,47 @@ pub spec fn Execution.keeps_values<K: Key + Copy + Owned>(
       :append(its_key, value) => its_key != key or list.has(value)
       :read(its_key, values) => its_key != key or every value in values { list.has(value) }
     }
+  } else {
+    true
+  }
+}
+
+// A transaction committed before the final reads if one of its appends was read by an acknowledged
+// transaction that isn't final.
+pub spec fn Execution.lists_before_finals<K: Key + Copy + Owned>(
+  self,
+  history: History<K>,
+  read: OpId,
+  append: OpId,
+) -> Bool {
+  if @level is :read_committed
+      and history.outcome(read.transaction) == :committed
+      and history.mark(read.transaction) is not some(:final)
+      and history.op(read) is some(:read(key, list))
+      and history.op(append) is some(:append(its_key, value))
+      and its_key == key
+      and list.has(value) {
+    @before_finals.has(append.transaction)
+  } else {
+    true
+  }
+}
+
+// At read committed, a final read that commits has every append that those transactions made to its
+// key. At the other levels, its snapshot sees to that.
+pub spec fn Execution.keeps_commits_whole<K: Key + Copy + Owned>(
+  self,
+  history: History<K>,
+  read: OpId,
+  append: OpId,
+) -> Bool {
+  if @level is :read_committed
+      and history.mark(read.transaction) is some(:final)
+      and @commits(read.transaction)
+      and @before_finals.has(append.transaction)
+      and history.op(read) is some(:read(key, list))
+      and history.op(append) is some(:append(its_key, value)) {
+    its_key != key or list.has(value)
   } else {
     true
   }

@@ -1,4 +1,8 @@
+import random { Rng }
+import ../isolation { check }
 import ./anomaly { Level }
+import ./history { Mark, Op, Outcome, Transaction }
+import ./model { Lists, applied, list_in, reads_from, recorded }
 import ./notation { op, report_of }
 
 test "a transaction is named once, however much it lost and however many final reads show it" {
@@ -64,4 +68,50 @@ test "so does one that's flawed, though its list is as long as it should be" {
 test "each final read may show other losses" {
   expect report_of("x+1; x+2; x+3; final x=1,2,3; final x=1,2; final x=1", each(Level.all))
     == [Evidence.lost(op(5), op(1), none), :lost(op(4), op(2), none)]
+}
+
+// Every transaction takes effect, one at a time, though many replies are lost.
+fn run_in_turn(edit rng: Rng, edit state: Lists) -> List<Transaction<Text>> {
+  List.filled_by(rng.between(2, 8), number => {
+    ops = List.filled_by(rng.between(1, 4), step => {
+      key = "k{rng.below(5)}"
+      next: Op<Text> = if rng.chance(0.4) {
+        :read(key, list_in(state, key))
+      } else {
+        :append(key, 10 * number + step)
+      }
+
+      state = applied(state, [next])
+      next
+    })
+
+    Transaction { ops, outcome: if rng.chance(0.6) { Outcome.timed_out } else { :committed } }
+  })
+}
+
+test "a crash that loses any of a commit that was acknowledged or seen is named, at every level" (
+  seed: u64,
+) {
+  var rng = random.new(seed), state = Lists()
+  all = run_in_turn(edit rng, edit state)
+  acknowledged = all.filter(each => each.outcome is :committed)
+  is_owed = all.map(writer => {
+    writer.outcome is :committed or acknowledged.any(reader => reads_from(reader, writer))
+  })
+
+  // A value's tens are its transaction's number.
+  var damaged = Set<Size>(), finals = List<Transaction<Text>>()
+  for key, list in state {
+    kept = list.filter(_ => rng.chance(0.8))
+    for value in list.filter(each => not kept.has(each)) { damaged.add(value / 10) }
+    finals.push(Transaction { ops: [:read(key, kept)], outcome: :committed, mark: Mark.final })
+  }
+
+  for level in Level.all {
+    named = check(recorded(all + finals), level).filter_map(found => {
+      if found.witness.evidence is :lost(_, append, _) { append.transaction } else { none }
+    })
+
+    expect named == damaged.keys().filter(number => is_owed[number]).sorted()
+  }
 }

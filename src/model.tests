@@ -16,8 +16,31 @@ fn find_execution(history: History<Text>, level: Level) -> Execution? {
   // The proofs would say too little if their idea of a level were stricter than this one.
   tested claim if result is some(execution) { execution.explains(history) }
 
-  start = Execution { level, order: [], snapshots: Map(), views: Map() }
+  before_finals = before_finals_in(history.transactions)
+  start = Execution { level, order: [], snapshots: Map(), views: Map(), before_finals }
   finish(history, start, [Lists()])
+}
+
+// Those with an append that was read by an acknowledged transaction that isn't final.
+fn before_finals_in(all: [Transaction<Text>]) -> Set<Size> {
+  readers = all.filter(each => each.outcome is :committed and each.mark != Mark.final)
+  var found = Set<Size>()
+  for number, writer in all {
+    if readers.any(reader => reads_from(reader, writer)) { found.add(number) }
+  }
+
+  found
+}
+
+// Whether a transaction read any one of another's appends.
+pub fn reads_from(reader: Transaction<Text>, writer: Transaction<Text>) -> Bool {
+  reader.ops.any(op => {
+    op is :read(key, list) and appended(writer.ops, key).any(value => list.has(value))
+  })
+}
+
+pub fn appended(ops: [Op<Text>], key: Text) -> List<Int> {
+  ops.filter_map(op => if op is :append(its_key, value) and its_key == key { value } else { none })
 }
 
 // `states` has the store's lists at first, and after each commit so far.
@@ -58,7 +81,11 @@ fn with_commit(
   match execution.level {
     :read_committed => for step in steps {
       if transaction.ops[step] is :read(key, list) {
-        owed = all.filter(other => follows(transaction, other)).flat_map(it => values_in(it, key))
+        var owed = all.filter(it => follows(transaction, it)).flat_map(it => values_in(it, key))
+        if transaction.mark == Mark.final {
+          for other in execution.before_finals { owed += appended(all[other].ops, key) }
+        }
+
         if not owed.all(value => list.has(value)) { return none }
       }
 

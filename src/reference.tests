@@ -3,7 +3,7 @@
 import graph { Graph }
 import ./anomaly { Level }
 import ./history { History, Op, OpId, Outcome, Transaction }
-import ./model { follows }
+import ./model { appended, follows, reads_from }
 
 // Why one transaction has to precede another, from the strongest reason to the weakest.
 pub type Bond = appended_before | saw | followed_by | overwrote | missed | finished_before
@@ -97,8 +97,7 @@ fn Reference.find_losses(edit self, all: [Transaction<Text>], ends: [Outcome]) {
       :read(key, list) = op else continue
       for number, writer in all {
         if ends[number] is :aborted { continue }
-        if appended(writer.ops, key)
-            .any(value => not list.has(value) and is_owed(all, writer, key, value)) {
+        if appended(writer.ops, key).any(value => not list.has(value)) and is_owed(all, writer) {
           @lost.add(number)
           @lacking_finals.add(OpId { transaction: reader, step })
         }
@@ -107,12 +106,12 @@ fn Reference.find_losses(edit self, all: [Transaction<Text>], ends: [Outcome]) {
   }
 }
 
-fn is_owed(all: [Transaction<Text>], writer: Transaction<Text>, key: Text, value: Int) -> Bool {
+fn is_owed(all: [Transaction<Text>], writer: Transaction<Text>) -> Bool {
   if writer.outcome is not :timed_out { return writer.outcome is :committed }
   all.any(
     other => other.outcome is :committed
       and other.mark is not some(:final)
-      and other.ops.any(op => op is :read(its_key, list) and its_key == key and list.has(value))
+      and reads_from(other, writer)
   )
 }
 
@@ -247,10 +246,6 @@ fn sight_of(
   others = writers.flat_map(writer => appended(all[writer].ops, key))
   if list != others + appended(all[read.transaction].ops[..read.step], key) { return none }
   Sight { read, key, writers, length: others.size }
-}
-
-fn appended(ops: [Op<Text>], key: Text) -> List<Int> {
-  ops.filter_map(op => if op is :append(its_key, value) and its_key == key { value } else { none })
 }
 
 fn agrees_with_longest(sight: Sight, sights: [Sight]) -> Bool {
