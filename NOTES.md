@@ -18,8 +18,8 @@ None.
 8. The quality of a workload doesn't depend on which bits of the supplied numbers are random. Each
    choice follows the options, and none can be told from the one before it.
 9. No source of numbers is refused, or makes the generator hang or panic.
-10. Every acknowledged transaction whose append an acknowledged final read lacks is named as lost,
-    exactly once, at every level.
+10. A transaction that's known to have committed before the final reads is named as lost, exactly
+    once and at every level, if an acknowledged final read lacks any of its appends.
 11. Every anomaly that a history gives without its marks is still reported with them.
 12. No two transactions have the same client and turn, and no final transaction appends.
 13. Only a transaction that timed out is settled, and only once. It keeps its number and all that was
@@ -62,9 +62,9 @@ None.
   gets its gravest name.
 - A client or a turn may be any Int. A transaction with a bad mark and a reused value is refused for
   its mark.
-- A timed-out transaction's append is only lost if that very append was read, though the read may be
-  flawed. If only another of its appends was, a final read that lacks it makes a cycle instead. That
-  holds even if it's settled as committed. If it's settled as aborted, it has nothing to lose.
+- Only reads show that a timed-out transaction committed before the final reads, though they may be
+  flawed. If a list only has its append ahead of an acknowledged one, and no such read has any of
+  its appends, a final read that lacks one makes a cycle instead, from snapshot isolation up.
 - A read that's flawed, or disagrees with its key's longest, is neither blamed for going back on its
   client's earlier turns nor held against the later ones. The longest read itself is both.
 - A cycle needs the marks if, without them, the same ring of transactions isn't forbidden at its

@@ -122,11 +122,11 @@ missed own commit, which read committed forbids:
 
 `add` refuses a second transaction with the same client and turn (`ReusedTurn`), and a final one that appends (`FinalAppend`). Nothing follows a timed-out transaction, which may commit late, even between two final reads. Settling it doesn't change that.
 
-If T follows S and commits, it commits after S. At read committed, each of T's reads has every value that S appended to that key or read there. From snapshot isolation up, T's snapshot includes S's commit. Marks only add to a report, and these are the anomalies that they can add:
+If T follows S and commits, it commits after S. At read committed, each of T's reads has every value that S appended to that key or read there. A final read also has every append of a timed-out transaction that committed before the final reads. One has if an acknowledged transaction that isn't final read any one of its appends. From snapshot isolation up, T's snapshot includes S's commit. Marks only add to a report, and these are the anomalies that they can add:
 
 | Anomaly | Forbidden from | What it is |
 |-|-|-|
-| `lost_append` | `read_committed` | A final read that's acknowledged, or settled as committed, lacks an acknowledged append. Or it lacks a timed-out one that an acknowledged transaction that isn't final has read, and that isn't settled as aborted. It's reported once for each transaction that lost anything |
+| `lost_append` | `read_committed` | A final read that's acknowledged, or settled as committed, lacks an acknowledged append. Or it lacks any append of a timed-out transaction that committed before the final reads, and isn't settled as aborted. It's reported once for each transaction that lost anything |
 | `missed_own_commit` | `read_committed` | A client's read lacks an append by a turn that it follows |
 | `non_monotonic_read` | `read_committed` | A client's read isn't that, but lacks a value that a turn that it follows read from that key |
 | `causal_cycle` | `read_committed` | A cycle that needs the marks, and has no missed append |

@@ -54,8 +54,8 @@ pub type Evidence =
   | disagreement(read: OpId, append: OpId, other_read: OpId, other_append: OpId)
   // Each transaction has to precede the next, and the last has to precede the first.
   | cycle(List<Dependency>)
-  // A final read lacks an append. Either that was acknowledged, or it timed out and `seen_by` has
-  // it, which is a read by an acknowledged transaction that isn't final.
+  // A final read lacks an append. Either its transaction was acknowledged, or that timed out and
+  // `seen_by` has any one of its appends. That's a read by an acknowledged one that isn't final.
   | lost(read: OpId, append: OpId, seen_by: OpId?)
   // A client's read lacks an append by a turn that it follows.
   | missed_commit(read: OpId, append: OpId)

@@ -73,7 +73,9 @@ test "but it follows others, by its span and by its mark" {
   expect found_in("x+1; 1#1 x=1; 1#2 x= settled:committed") == "non_monotonic_read"
   expect found_in("x+1; final x= settled:committed") == "lost_append"
   expect found_in("x+1; final x= settled:committed; final x=") == "lost_append"
-  expect found_in("x+1 y+2 timed_out; x=1; final y= settled:committed") == "stale_snapshot"
+  expect found_in("x+1 y+2 timed_out; x=1; final y= settled:committed") == "lost_append"
+  expect found_in("x+1 y+2 timed_out; x+3; final x=1,3; final y= settled:committed")
+    == "stale_snapshot"
   expect found_in("x+1; final x= settled:aborted") == ""
 }
 

@@ -2,7 +2,7 @@
 
 import ./anomaly { Anomaly, Dependency, Flaw }
 import ./history { History, OpId, Settlement, Span }
-import ./verify { verify }
+import ./verify { append_seen, verify }
 
 // A longer list is quoted as its two ends and the values that matter.
 const max_full_list = 8
@@ -23,7 +23,11 @@ pub fn describe<K: Key + Copy + Owned + Shown>(history: History<K>, anomaly: Ano
       lines.push("T{step.source()} precedes T{step.target()}: {reason_text(history, step)}.")
     }
     :lost(read, append, seen_by) => {
-      if seen_by is some(earlier) { lines.push(sighting_text(history, earlier, append)) }
+      if seen_by is some(earlier) {
+        seen = append_seen(history, earlier, append) else panic("a verified loss was seen")
+        lines.push(sighting_text(history, earlier, seen))
+      }
+
       lines.push("{follows_text(history, (seen_by else append).transaction, read.transaction)}.")
       lines.push("{miss_text(history, read, append)}.")
     }

@@ -120,12 +120,12 @@ test "a cycle's step names the marks that it rests on" {
       T0 precedes T1: T0 was acknowledged as client 7's turn 1, and T1 is its turn 2.
       T1 precedes T0: T2 read x as [2, 1], so T1's 2 came before T0's 1.
     """
-  expect described("x+1 y+2 timed_out; x=1; final y=") == """
+  expect described("x+1 y+2 timed_out; x+3; final y=; final x=1,3") == """
     stale snapshot, which snapshot isolation forbids:
-      T0 precedes T1: T1 read x as [1], which has T0's 1.
+      T0 precedes T1: T3 read x as [1, 3], so T0's 1 came before T1's 3.
       T1 precedes T2: T1 was acknowledged, and T2 is final.
       T2 precedes T0: T2 read y as [], which lacks T0's 2.
-      T0 timed out, but it committed: T1 read x as [1], which has T0's 1.
+      T0 timed out, but it committed: T3 read x as [1, 3], which has T0's 1.
     """
 }
 

@@ -44,19 +44,9 @@ pub fn find(
 fn owed_values(ops: KeyOps, commits: Commits, marks: Marks) -> Map<Int, Owed> {
   var owed = Map<Int, Owed>()
   for append in ops.appends {
-    if marks.is_acknowledged(append.id.transaction) {
-      owed[append.value] = Owed { append: append.id }
-    }
-  }
-
-  for read in ops.reads {
-    if not marks.is_before_finals(read.id.transaction) { continue }
-    for value in read.list {
-      if owed.has(value) { continue }
-      append = ops.appends[ops.index_of(value) else continue].id
-      if not commits.has_aborted(append.transaction) {
-        owed[value] = Owed { append, seen_by: read.id }
-      }
+    seen_by = commits.read_before_finals(append.id.transaction)
+    if marks.is_acknowledged(append.id.transaction) or seen_by is not none {
+      owed[append.value] = Owed { append: append.id, seen_by }
     }
   }
 

@@ -18,7 +18,7 @@ test "a cycle that needs the marks is reported from the weakest level that forbi
     ("1#1 x+1; 1#2 x+2; x=2,1", Level.read_committed, "causal_cycle"),
     ("1#1 x=1; 1#2 x+1", Level.read_committed, "causal_cycle"),
     ("1#1 x+1; 1#2 y=; 2#1 y+2; 2#2 x=", Level.snapshot_isolation, "stale_snapshot"),
-    ("x+1 y+2 timed_out; x=1; final y=", Level.snapshot_isolation, "stale_snapshot"),
+    ("x+1 y+2 timed_out; x+3; final x=1,3; final y=", Level.snapshot_isolation, "stale_snapshot"),
     ("1#1 x+1; 1#2 y=; x= y+2", Level.serializable, "causal_write_skew"),
     ("1#1 x+1; 1#2 1..2; x= 3..4", Level.strict_serializable, "causal_real_time_cycle"),
     ("final 1..2; x+1 3..4", Level.strict_serializable, "causal_real_time_cycle"),

@@ -61,13 +61,32 @@ fn is_lost<K: Key + Copy + Owned>(
     some(earlier) => history.outcome(append.transaction) == :timed_out
       and history.fate(append.transaction) != :aborted
       and follows(history, read.transaction, earlier.transaction)
-      and sees(history, earlier, append)
+      and append_seen(history, earlier, append) is not none
   }
 
   is_owed
     and history.mark(read.transaction) is some(:final)
     and history.fate(read.transaction) == :committed
     and misses(history, read, append)
+}
+
+// Returns an append if a read has it, or else the first of its transaction's others that it has.
+internal fn append_seen<K: Key + Copy + Owned>(
+  history: History<K>,
+  read: OpId,
+  append: OpId,
+) -> OpId? {
+  claim if result is some(seen) {
+    seen.transaction == append.transaction and sees(history, read, seen)
+  }
+
+  if sees(history, read, append) { return append }
+  for step in 0..(try history.transactions.get(append.transaction)).ops.size {
+    other = OpId { ..append, step }
+    if sees(history, read, other) { return other }
+  }
+
+  none
 }
 
 // A transaction that timed out may commit at any later time, so nothing follows it, even once it's

@@ -128,6 +128,12 @@ test shows_loss {
   "x+1 timed_out; final x=; x=1 timed_out", op(2)         => false
   "x+1 aborted; final x=; x=1", op(2)                     => false
   "x+1 timed_out; final x=", op(2)                        => false
+  "x+1 y+2 timed_out; final x=; y=2", op(2)               => true
+  "x+1 y+2 settled:committed; final x=; y=2", op(2)       => true
+  "x+1 y+2 settled:aborted; final x=; y=2", op(2)         => false
+  "x+1 y+2 timed_out; final x=; final y=2", op(2)         => false
+  "x+1 y+2 timed_out; final x=; y=3; y+3", op(2)          => false
+  "x+1 y+2 timed_out; final x=; z=2; z+2", op(2)          => false
 }
 
 fn shows_missed_commit(text: Str) -> Bool { accepts(text, :missed_commit(op(0), op(2))) }

@@ -1,5 +1,5 @@
 // Does what large.stet does, for histories with marks. It takes the same argument.
-import isolation { Level, Mark, Transaction }
+import isolation { Level, Mark, Op, Transaction }
 import ../demo/game { Game }
 import ../demo/players { play }
 import ./support/timing {
@@ -36,10 +36,27 @@ fn time_final_reads() {
     padder(count) + committed(count, n => [:append(0, n)]) + finals(one([:read(0, padding(count))]))
   })
 
-  time_check("every final read is on a cycle", :only(:stale_snapshot), count => {
-    ending(:timed_out, 1, _ => [:append(0, 1), :append(1, 1)])
-      + committed(count, _ => [:read(0, [1])])
+  time_check("one long list has the other half of every commit that's lost", all_lost, count => {
+    ending(:timed_out, count, n => [:append(1, n), :append(0, n)])
+      + one([:read(0, up_to(count))])
       + finals(committed(count, _ => [:read(1, [])]))
+  })
+
+  time_check(
+    "one long transaction is lost, but for its last append",
+    :only(:lost_append),
+    count => {
+      ending(:timed_out, 1, _ => List.filled_by(count + 1, n => Op<Int>.append(n, 1)))
+        + committed(count, _ => [:read(count, [1])])
+        + finals(committed(count, n => [:read(n, [])]))
+    },
+  )
+
+  time_check("every final read is on a cycle", :only(:stale_snapshot), count => {
+    ending(:timed_out, 1, _ => [:append(0, -1), :append(1, 1)])
+      + one([:append(0, 0)])
+      + committed(count, _ => [:read(2, [])])
+      + finals(one([:read(0, [-1, 0])]) + committed(count, _ => [:read(1, [])]))
   })
 }
 
