@@ -46,8 +46,9 @@ test "but none is if it's settled as aborted, or may have committed between two 
   expect report_of("x+1 y+2 {ending}; x=1 final; y= final", level).is_empty()
 }
 
-test "nor is it owed for a timed-out reader's sake, even one that committed" {
-  expect report_of("x+1 timed_out; x=1 y+2 timed_out; y=2; final x=", each(Level.all)).is_empty()
+test "an append is owed for a timed-out reader's sake, once that one is owed" {
+  expect report_of("x+1 timed_out; x=1 y+2 timed_out; y=2; final x=", each(Level.all))
+    == [Evidence.lost(op(3), op(0), op(1))]
 }
 
 test "an aborted append that was read isn't lost" {
