@@ -1,6 +1,7 @@
 import random { Rng }
 import ./src/model {
   Lists, applied, can_explain, list_in, random_history, recorded, settled_at_random,
+  with_replies_lost,
 }
 import ./src/notation { history_of, op }
 
@@ -85,6 +86,8 @@ test "the model holds a store to its marks" {
   expect first_broken("x+1 timed_out; final x=; final x=1") is none
   expect first_broken("x+1 y+2 timed_out; x=1; final y=") == :read_committed
   expect first_broken("x+1 y+2 timed_out; final x=1; final y=") is none
+  expect first_broken("x+1 timed_out; x=1 y+2 timed_out; y=2; final x=") == :read_committed
+  expect first_broken("x+1 timed_out; x=1 y+2 timed_out; final y=2; final x=") is none
   expect first_broken("1#1 x+1; 1#2 x=") == :read_committed
   expect first_broken("1#1 x+1 timed_out; 1#2 x=; x=1") is none
   expect first_broken("x+1; 1#1 x=1; 1#2 x=") == :read_committed
@@ -296,6 +299,16 @@ test "so is a settled one, if the appends that are settled as committed were rea
     for level in Level.all {
       is_clean = check(history, level).is_empty()
       if is_all_read or not is_clean { expect is_clean == can_explain(history, level) }
+    }
+  }
+}
+
+test "one with most of its replies lost is only accused if the model rejects it" (seed: u64) {
+  var rng = random.new(seed)
+  for round in 0..20 {
+    history = with_replies_lost(edit rng, random_history(edit rng, round % 2 == 0, round >= 10))
+    for found in check(history, :strict_serializable) {
+      expect not can_explain(history, found.kind.level)
     }
   }
 }

@@ -151,7 +151,7 @@ pub spec fn Execution.keeps_values<K: Key + Copy + Owned>(
 }
 
 // A transaction committed before the final reads if one of its appends was read by an acknowledged
-// transaction that isn't final.
+// transaction that isn't final, or by another that committed before the final reads.
 pub spec fn Execution.lists_before_finals<K: Key + Copy + Owned>(
   self,
   history: History<K>,
@@ -159,8 +159,9 @@ pub spec fn Execution.lists_before_finals<K: Key + Copy + Owned>(
   append: OpId,
 ) -> Bool {
   if @level is :read_committed
-      and history.outcome(read.transaction) == :committed
-      and history.mark(read.transaction) is not some(:final)
+      and (@before_finals.has(read.transaction)
+        or (history.outcome(read.transaction) == :committed
+          and history.mark(read.transaction) is not some(:final)))
       and history.op(read) is some(:read(key, list))
       and history.op(append) is some(:append(its_key, value))
       and its_key == key

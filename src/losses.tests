@@ -2,7 +2,7 @@ import random { Rng }
 import ../isolation { check }
 import ./anomaly { Level }
 import ./history { Mark, Op, Outcome, Transaction }
-import ./model { Lists, applied, list_in, reads_from, recorded }
+import ./model { Lists, applied, before_finals_in, list_in, recorded }
 import ./notation { op, report_of }
 
 test "a transaction is named once, however much it lost and however many final reads show it" {
@@ -95,10 +95,7 @@ test "a crash that loses any of a commit that was acknowledged or seen is named,
 ) {
   var rng = random.new(seed), state = Lists()
   all = run_in_turn(edit rng, edit state)
-  acknowledged = all.filter(each => each.outcome is :committed)
-  is_owed = all.map(writer => {
-    writer.outcome is :committed or acknowledged.any(reader => reads_from(reader, writer))
-  })
+  owed = before_finals_in(all)
 
   // A value's tens are its transaction's number.
   var damaged = Set<Size>(), finals = List<Transaction<Text>>()
@@ -113,6 +110,6 @@ test "a crash that loses any of a commit that was acknowledged or seen is named,
       if found.witness.evidence is :lost(_, append, _) { append.transaction } else { none }
     })
 
-    expect named == damaged.keys().filter(number => is_owed[number]).sorted()
+    expect named == damaged.intersection(owed).keys().sorted()
   }
 }

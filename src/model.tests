@@ -1,5 +1,6 @@
 // A slow, plain statement of the levels. It tries every commit order of a small history, and calls
 // nothing of the checker's.
+import graph
 import random { Rng }
 import ./anomaly { Level }
 import ./execution { Execution }
@@ -21,19 +22,15 @@ fn find_execution(history: History<Text>, level: Level) -> Execution? {
   finish(history, start, [Lists()])
 }
 
-// Those with an append that was read by an acknowledged transaction that isn't final.
-fn before_finals_in(all: [Transaction<Text>]) -> Set<Size> {
-  readers = all.filter(each => each.outcome is :committed and each.mark != Mark.final)
-  var found = Set<Size>()
-  for number, writer in all {
-    if readers.any(reader => reads_from(reader, writer)) { found.add(number) }
-  }
-
-  found
+// Those that were acknowledged and aren't final, and all that a chain of reads leads to from them.
+pub fn before_finals_in(all: [Transaction<Text>]) -> Set<Size> {
+  numbers = List<Size>.filled_by(all.size, at => at)
+  starts = numbers.filter(at => all[at].outcome is :committed and all[at].mark != Mark.final)
+  graph.reachable(starts, reader => numbers.filter(writer => reads_from(all[reader], all[writer])))
 }
 
 // Whether a transaction read any one of another's appends.
-pub fn reads_from(reader: Transaction<Text>, writer: Transaction<Text>) -> Bool {
+fn reads_from(reader: Transaction<Text>, writer: Transaction<Text>) -> Bool {
   reader.ops.any(op => {
     op is :read(key, list) and appended(writer.ops, key).any(value => list.has(value))
   })
@@ -200,6 +197,17 @@ pub fn settled_at_random(edit rng: Rng, take history: History<Text>) -> History<
   }
 
   history
+}
+
+// Loses most of the replies that said that a transaction committed, which makes chains of reads
+// through timed-out transactions.
+pub fn with_replies_lost(edit rng: Rng, history: History<Text>) -> History<Text> {
+  var all = copy history.transactions
+  for edit transaction in all {
+    if transaction.outcome is :committed and rng.chance(0.75) { transaction.outcome = :timed_out }
+  }
+
+  recorded(all)
 }
 
 // Marks most of some transactions, which are in the order that they ran. Only some of the last five

@@ -3,7 +3,7 @@
 import graph { Graph }
 import ./anomaly { Level }
 import ./history { History, Op, OpId, Outcome, Transaction }
-import ./model { appended, follows, reads_from }
+import ./model { appended, follows }
 
 // Why one transaction has to precede another, from the strongest reason to the weakest.
 pub type Bond = appended_before | saw | followed_by | overwrote | missed | finished_before
@@ -31,7 +31,7 @@ pub fn reference_for(history: History<Text>, uses_marks: Bool = false) -> Refere
   all = history.transactions
   writer_of = writers_in(all)
   ends = ends_in(history)
-  known = known_commits(all, ends, writer_of)
+  known = with_chains(all, ends, writer_of, at => ends[at] is :committed)
   var reference = Reference { transaction_count: all.size }, sights = List<Sight>()
   for transaction in known {
     for step, op in all[transaction].ops {
@@ -54,7 +54,11 @@ pub fn reference_for(history: History<Text>, uses_marks: Bool = false) -> Refere
   }
 
   if uses_marks {
-    reference.find_losses(all, ends)
+    owed = with_chains(all, ends, writer_of, at => {
+      all[at].outcome is :committed and all[at].mark is not some(:final)
+    })
+
+    reference.find_losses(all, ends, owed)
     for sight in sound { reference.judge_turn(all, sight, sound) }
   }
 
@@ -90,29 +94,19 @@ fn ends_in(history: History<Text>) -> List<Outcome> {
   ends
 }
 
-fn Reference.find_losses(edit self, all: [Transaction<Text>], ends: [Outcome]) {
+fn Reference.find_losses(edit self, all: [Transaction<Text>], ends: [Outcome], owed: [Size]) {
   for reader, transaction in all {
     if ends[reader] is not :committed or transaction.mark is not some(:final) { continue }
     for step, op in transaction.ops {
       :read(key, list) = op else continue
-      for number, writer in all {
-        if ends[number] is :aborted { continue }
-        if appended(writer.ops, key).any(value => not list.has(value)) and is_owed(all, writer) {
+      for number in owed {
+        if appended(all[number].ops, key).any(value => not list.has(value)) {
           @lost.add(number)
           @lacking_finals.add(OpId { transaction: reader, step })
         }
       }
     }
   }
-}
-
-fn is_owed(all: [Transaction<Text>], writer: Transaction<Text>) -> Bool {
-  if writer.outcome is not :timed_out { return writer.outcome is :committed }
-  all.any(
-    other => other.outcome is :committed
-      and other.mark is not some(:final)
-      and reads_from(other, writer)
-  )
 }
 
 fn Reference.judge_turn(edit self, all: [Transaction<Text>], sight: Sight, sound: [Sight]) {
@@ -212,23 +206,23 @@ fn writers_in(all: [Transaction<Text>]) -> WriterOf {
   writer_of
 }
 
-// Those that were reported or settled as committed, and those in doubt that one of them saw.
-fn known_commits(all: [Transaction<Text>], ends: [Outcome], writer_of: WriterOf) -> List<Size> {
-  var seen = Set<Size>()
-  for number, transaction in all {
-    if ends[number] is not :committed { continue }
-    for op in transaction.ops {
-      if op is :read(key, list) {
-        seen.extend(list.filter_map(value => writer_of.get((key, value))))
-      }
+// Some transactions, and those that didn't abort that a chain of up to eight reads leads to.
+fn with_chains(
+  all: [Transaction<Text>],
+  ends: [Outcome],
+  writer_of: WriterOf,
+  is_start: fn(Size) -> Bool,
+) -> List<Size> {
+  var known = Set.of(List<Size>.filled_by(all.size, number => number).filter(is_start))
+  for _ in 0..8 {
+    for op in known.keys().flat_map(number => all[number].ops) {
+      :read(key, list) = op else continue
+      writers = list.filter_map(value => writer_of.get((key, value)))
+      known.extend(writers.filter(writer => ends[writer] is not :aborted))
     }
   }
 
-  List<Size>.filled_by(all.size, number => number).filter(number => match ends[number] {
-    :committed => true
-    :timed_out => seen.has(number)
-    :aborted => false
-  })
+  known.keys().sorted()
 }
 
 // Rebuilds the list from the transactions that it names, and returns none if that gives another.

@@ -4,7 +4,7 @@ import ../isolation { check, describe }
 import ./anomaly { Dependency, Kind }
 import ./faulty_store { long_history }
 import ./history { OpId, Transaction }
-import ./model { add_marks, random_history, recorded, settled_at_random }
+import ./model { add_marks, random_history, recorded, settled_at_random, with_replies_lost }
 import ./reference { Bond, reference_for }
 import ./wiring { tangled_history }
 
@@ -13,11 +13,19 @@ fn samples(seed: u64) -> List<History<Text>> {
   var rng = random.new(seed)
   short = List.filled_by(10, round => random_history(edit rng, round % 2 == 0))
   tangled = List.filled_by(5, _ => tangled_history(edit rng))
-  tangled + also_settled(edit rng, short + [long_history(edit rng, 120)])
+  plain = short + [long_history(edit rng, 120)]
+  tangled + also_settled(edit rng, plain) + mostly_timed_out(edit rng, tangled + plain)
 }
 
 fn also_settled(edit rng: Rng, histories: List<History<Text>>) -> List<History<Text>> {
   histories + histories.map(history => settled_at_random(edit rng, history))
+}
+
+fn mostly_timed_out(edit rng: Rng, histories: [History<Text>]) -> List<History<Text>> {
+  histories.map(history => {
+    doubtful = with_replies_lost(edit rng, history)
+    if rng.chance(0.25) { settled_at_random(edit rng, doubtful) } else { doubtful }
+  })
 }
 
 // Other transactions in place of a history's, each settled as the one with its number was, if it
@@ -42,7 +50,8 @@ fn marked_samples(seed: u64) -> List<History<Text>> {
     recorded(all)
   })
 
-  tangled + also_settled(edit rng, short + [long_history(edit rng, 80, has_marks: true)])
+  plain = short + [long_history(edit rng, 80, has_marks: true)]
+  tangled + also_settled(edit rng, plain) + mostly_timed_out(edit rng, tangled + plain)
 }
 
 fn in_order(reads: [OpId]) -> List<OpId> { reads.sorted_by(read => (read.transaction, read.step)) }
