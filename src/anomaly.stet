@@ -38,13 +38,30 @@ pub table Kind              | level: Level {
 
 pub data Anomaly { kind: Kind, witness: Witness }
 
+// Each witness carries its own chains, so without a limit, n anomalies along one chain would take
+// n^2 / 2 sightings to report.
+pub const max_chain = 8
+
 // `sightings` has an entry for each timed-out transaction that the evidence needs to have
-// committed, unless it's settled as committed.
+// committed, unless it's settled as committed. If that entry's reader timed out too, it has one of
+// its own, and so on. Such a chain has at most `max_chain` entries, and starts at a reader that was
+// reported or settled as committed.
 pub data Witness { evidence: Evidence, sightings: Map<Size, Sighting> = Map() }
 
-// A transaction that was reported or settled as committed read this append, so the transaction that
-// made it committed too.
+// A transaction that committed read this append, so the transaction that made it committed too.
 pub data Sighting { read: OpId, append: OpId }
+
+// Follows the sightings from a transaction to the reader at the start of its chain, which is the
+// transaction itself if it has none. Returns none if the chain is circular or too long.
+internal fn Witness.chain_start(self, transaction: Size) -> Size? {
+  var at = transaction
+  for _ in 0..max_chain + 1 {
+    sighting = @sightings.get(at) else return at
+    at = sighting.read.transaction
+  }
+
+  none
+}
 
 pub type Evidence =
   // One read is impossible by itself.
@@ -55,7 +72,8 @@ pub type Evidence =
   // Each transaction has to precede the next, and the last has to precede the first.
   | cycle(List<Dependency>)
   // A final read lacks an append. Either its transaction was acknowledged, or that timed out and
-  // `seen_by` has any one of its appends. That's a read by an acknowledged one that isn't final.
+  // `seen_by` has any one of its appends. That reader's chain starts at an acknowledged transaction
+  // that isn't final, so it goes on through any that's settled as committed.
   | lost(read: OpId, append: OpId, seen_by: OpId?)
   // A client's read lacks an append by a turn that it follows.
   | missed_commit(read: OpId, append: OpId)

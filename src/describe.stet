@@ -13,6 +13,8 @@ pub fn describe<K: Key + Copy + Owned + Shown>(history: History<K>, anomaly: Ano
     "{spaced(anomaly.kind.name)}, which {spaced(anomaly.kind.level.name)} forbids:",
   ]
 
+  var chains =
+    anomaly.witness.sightings.map((_, each) => sighting_text(history, each.read, each.append))
   match anomaly.witness.evidence {
     :bad_read(read, flaw) => lines.push("{flaw_text(history, read, flaw)}.")
     :disagreement(read, append, other_read, other_append) => {
@@ -28,7 +30,11 @@ pub fn describe<K: Key + Copy + Owned + Shown>(history: History<K>, anomaly: Ano
         lines.push(sighting_text(history, earlier, seen))
       }
 
-      lines.push("{follows_text(history, (seen_by else append).transaction, read.transaction)}.")
+      // A loss's chain says why the append was owed, so it comes first.
+      lines.append(replace(edit chains, []))
+      start = anomaly.witness.chain_start((seen_by else append).transaction)
+        else panic("a verified chain has a start")
+      lines.push("{follows_text(history, start, read.transaction)}.")
       lines.push("{miss_text(history, read, append)}.")
     }
     :missed_commit(read, append) => {
@@ -42,10 +48,7 @@ pub fn describe<K: Key + Copy + Owned + Shown>(history: History<K>, anomaly: Ano
     }
   }
 
-  for _, sighting in anomaly.witness.sightings {
-    lines.push(sighting_text(history, sighting.read, sighting.append))
-  }
-
+  lines.append(chains)
   var settled = Map<Size, Settlement>()
   for transaction in anomaly.witness.cited() {
     if history.settlement(transaction) is some(settlement) { settled[transaction] = settlement }

@@ -103,7 +103,7 @@ proof fn sightings_commit<K: Key + Copy + Owned>(
 ) {
   require execution.explains(history)
   require every transaction, sighting in witness.sightings {
-    shows_commit(history, sighting, transaction)
+    shows_commit(history, witness, sighting, transaction)
   }
 
   claim every transaction: Size {

@@ -14,7 +14,7 @@ pub fn verify<K: Key + Copy + Owned>(history: History<K>, anomaly: Anomaly) -> B
   witness = anomaly.witness
   if anomaly.kind != witness.evidence.kind() { return false }
   if not witness.sightings.all(
-    (transaction, sighting) => shows_commit(history, sighting, transaction)
+    (transaction, sighting) => shows_commit(history, witness, sighting, transaction)
   ) {
     return false
   }
@@ -29,7 +29,7 @@ pub fn verify<K: Key + Copy + Owned>(history: History<K>, anomaly: Anomaly) -> B
       and shows_order(history, read, append, other_append)
       and shows_order(history, other_read, other_append, append)
     :cycle(cycle) => is_cycle(history, witness, cycle)
-    :lost(read, append, seen_by) => is_lost(history, read, append, seen_by)
+    :lost(read, append, seen_by) => is_lost(history, witness, read, append, seen_by)
     :missed_commit(read, append) =>
       is_later_turn(history, witness, read, append) and misses(history, read, append)
     :went_back(read, append, earlier) => is_later_turn(history, witness, read, earlier)
@@ -52,6 +52,7 @@ fn is_later_turn<K: Key + Copy + Owned>(
 
 fn is_lost<K: Key + Copy + Owned>(
   history: History<K>,
+  witness: Witness,
   read: OpId,
   append: OpId,
   seen_by: OpId?,
@@ -60,7 +61,8 @@ fn is_lost<K: Key + Copy + Owned>(
     none => follows(history, read.transaction, append.transaction)
     some(earlier) => history.outcome(append.transaction) == :timed_out
       and history.fate(append.transaction) != :aborted
-      and follows(history, read.transaction, earlier.transaction)
+      and witness.chain_start(earlier.transaction) is some(start)
+      and follows(history, read.transaction, start)
       and append_seen(history, earlier, append) is not none
   }
 
@@ -111,14 +113,16 @@ fn surely_committed<K: Key + Copy + Owned>(
 
 fn shows_commit<K: Key + Copy + Owned>(
   history: History<K>,
+  witness: Witness,
   sighting: Sighting,
   transaction: Size,
 ) -> Bool {
   sighting.append.transaction == transaction
     and history.outcome(transaction) == :timed_out
     and history.fate(transaction) != :aborted
-    and history.fate(sighting.read.transaction) == :committed
     and sees(history, sighting.read, sighting.append)
+    and witness.chain_start(transaction) is some(start)
+    and history.fate(start) == :committed
 }
 
 fn has_flaw<K: Key + Copy + Owned>(history: History<K>, read: OpId, flaw: Flaw) -> Bool {

@@ -78,6 +78,51 @@ test "a timed-out transaction only counts once a committed one has seen it" {
   expect not accepts("x= y+1; y= x+1 timed_out; x=1 settled:aborted", skew, [sighting])
 }
 
+// In each of these histories, T1 read T0's append to x, and T2 read T1's append to y.
+const of_first = Sighting { read: op(1), append: op(0) }
+const of_second = Sighting { read: op(2), append: op(1, 1) }
+const garbage = Evidence.bad_read(op(0, 1), :garbage(9))
+
+test "a chain of sightings counts, in any order, if it starts at a commit and passes no abort" {
+  text = "x+1 z=9 timed_out; x=1 y+2 timed_out; y=2 {each("", "final", "settled:committed")}"
+  expect accepts(text, garbage, [of_first, of_second])
+  expect accepts(text, garbage, [of_second, of_first])
+}
+
+test "a broken chain is rejected" {
+  whole = "x+1 z=9 timed_out; x=1 y+2 timed_out; y=2"
+  expect not accepts(whole, garbage, [each(of_first, of_second)])
+  broken = each(
+    "x+1 z=9 timed_out; x= y+2 timed_out; y=2",
+    "x+1 z=9 timed_out; x=1 y+2 timed_out; y=",
+    "x+1 z=9 timed_out; x=1 y+2 aborted; y=2",
+    "x+1 z=9 timed_out; x=1 y+2 settled:aborted; y=2",
+    "x+1 z=9 timed_out; x=1 y+2 timed_out; y=2 timed_out",
+    "x+1 z=9 timed_out; x=1 y+2 timed_out; y=2 aborted",
+    "x+1 z=9 timed_out; x=1 y+2 timed_out; y=2 settled:aborted",
+  )
+
+  expect not accepts(broken, garbage, [of_first, of_second])
+}
+
+test "so is a circular one" {
+  expect not accepts("x+1 z=9 x=1 timed_out", garbage, [Sighting { read: op(0, 2), append: op(0) }])
+  back = Sighting { read: op(0, 2), append: op(1, 1) }
+  ending = each("timed_out", "settled:committed")
+  expect not accepts("x+1 z=9 y=2 timed_out; x=1 y+2 {ending}", garbage, [of_first, back])
+  expect not accepts("x+1 z=9 y=2 timed_out; x=1 y+2 {ending}; ; final x=", loss, [of_first, back])
+}
+
+const loss = Evidence.lost(op(3), op(0), op(1))
+
+test "a loss's chain has to start at an acknowledged transaction that isn't final" {
+  pair = "x+1 timed_out; x=1 y+2 {each("timed_out", "settled:committed")}"
+  expect accepts("{pair}; y=2; final x=", loss, [of_second])
+  expect not accepts("{pair}; y=2; final x=", loss)
+  start = each("final", "settled:committed", "timed_out", "aborted")
+  expect not accepts("{pair}; y=2 {start}; final x=", loss, [of_second])
+}
+
 test "a false sighting is rejected, even if the evidence doesn't need it" {
   expect not accepts("x= y+1; y= x+1", skew, [Sighting { read: op(9), append: op(8) }])
 }
