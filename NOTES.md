@@ -5,7 +5,8 @@ None.
 
 ## Rules that must always hold
 1. A store is never accused falsely: no execution at an anomaly's level could explain its witness.
-2. Anyone can check a witness against the history alone, and a forged one is rejected.
+2. Anyone can check a witness against the history alone, and a forged one is rejected. So is
+   one whose chain of reads is broken or circular.
 3. A serial history whose order respects its marks is never accused, whenever its timed-out
    transactions commit, if ever, so long as none is settled falsely.
 4. Until it's settled, a transaction that timed out may have committed or not, and neither is held
@@ -14,7 +15,7 @@ None.
 6. The same random numbers give the same transactions.
 7. Inferring dependencies takes time roughly linear in the history's size. So do verifying and
    describing all that `check` returns, however many witnesses cite one list, and however many
-   clients, final reads and losses there are.
+   clients, final reads and losses there are, and however long the chains of timeouts.
 8. The quality of a workload doesn't depend on which bits of the supplied numbers are random. Each
    choice follows the options, and none can be told from the one before it.
 9. No source of numbers is refused, or makes the generator hang or panic.
@@ -35,10 +36,9 @@ None.
   that append ends up.
 - Under snapshot isolation the first committer wins, even between blind appends. A store that merges
   such appends may be accused at that level.
-- A timed-out transaction that isn't settled counts as committed only once a transaction that was
-  reported or settled as committed has read one of its appends. Until then it isn't held to its
-  reads, and can't be part of a cycle. So an anomaly can be missed if its only reader timed out too.
-  The final reads reveal it, unless the store has lost those appends.
+- A timed-out transaction that isn't settled, and that no chain of reads leads to, isn't held to its
+  reads, and can't be part of a cycle. A witness gives a shortest chain. `verify` rejects a chain of
+  more than eight sightings, even if they're true.
 - A timed-out transaction's finish time is ignored, since it may commit later. Spans that touch count
   as overlapping.
 - Settling as committed says that a transaction committed, and not when. So it isn't acknowledged,

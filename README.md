@@ -66,6 +66,11 @@ The verdict is only as true as the history:
 - Don't retry a plan. Take the next one, since a history refuses a value that its key has already been given.
 - For strict serializability, give each transaction a `Span`, from one clock that all clients share. One without a span isn't held to real time.
 
+## Transactions that timed out
+One that timed out may have committed or not, and is held to nothing until a chain of reads shows that it did. It counts as committed once any transaction that counts as committed has read one of its appends. So a chain starts at a transaction that was reported or settled as committed, and never passes through one that aborted or is settled as aborted. The witness and its description give each read.
+
+Chains are followed for up to eight reads, which keeps a report's size linear. A transaction that only a longer chain leads to stays in doubt.
+
 ## Settling a transaction that timed out
 If the store's log or a late reply tells you how one ended, settle it by its number, at any time.
 ```stet
@@ -122,7 +127,7 @@ missed own commit, which read committed forbids:
 
 `add` refuses a second transaction with the same client and turn (`ReusedTurn`), and a final one that appends (`FinalAppend`). Nothing follows a timed-out transaction, which may commit late, even between two final reads. Settling it doesn't change that.
 
-If T follows S and commits, it commits after S. At read committed, each of T's reads has every value that S appended to that key or read there. A final read also has every append of a timed-out transaction that committed before the final reads. One has if an acknowledged transaction that isn't final read any one of its appends. From snapshot isolation up, T's snapshot includes S's commit. Marks only add to a report, and these are the anomalies that they can add:
+If T follows S and commits, it commits after S. At read committed, each of T's reads has every value that S appended to that key or read there. A final read also has every append of a timed-out transaction that committed before the final reads. That's one with any append that was read by an acknowledged transaction that isn't final, or by a timed-out one that itself committed before the final reads. Those chains are followed for up to eight reads too. From snapshot isolation up, T's snapshot includes S's commit. Marks only add to a report, and these are the anomalies that they can add:
 
 | Anomaly | Forbidden from | What it is |
 |-|-|-|

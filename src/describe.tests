@@ -99,6 +99,20 @@ test "a loss of half of a commit cites the read of the other half" {
     """
 }
 
+test "a chain has a line for each read" {
+  expect described("x+1 z=9 timed_out; x=1 y+2 timed_out; y=2; x= final; y=2 final") == """
+    garbage read, which read committed forbids:
+      T0 read z as [9], which has 9, though nobody appended it.
+      T0 timed out, but it committed: T1 read x as [1], which has T0's 1.
+      T1 timed out, but it committed: T2 read y as [2], which has T1's 2.
+    lost append, which read committed forbids:
+      T0 timed out, but it committed: T1 read x as [1], which has T0's 1.
+      T1 timed out, but it committed: T2 read y as [2], which has T1's 2.
+      T2 was acknowledged, and T3 is final.
+      T3 read x as [], which lacks T0's 1.
+    """
+}
+
 test "a client's read is explained by its turns" {
   expect described("7#5 x= y+2 timed_out; 7#1 x+1; y=2") == """
     missed own commit, which read committed forbids:

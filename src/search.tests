@@ -1,6 +1,6 @@
 // Compares all that the search reports with src/reference.tests, on short histories and long ones.
 import random { Rng }
-import ../isolation { check, describe }
+import ../isolation { check, describe, verify }
 import ./anomaly { Dependency, Kind }
 import ./faulty_store { long_history }
 import ./history { OpId, Transaction }
@@ -174,10 +174,13 @@ test "every witness holds, and check returns them all" (seed: u64) {
 }
 
 test "a witness has no sighting that its evidence doesn't need" (seed: u64) {
-  for history in samples(seed) {
+  for history in samples(seed) + marked_samples(seed) {
     for found in find_anomalies(history, :strict_serializable) {
-      needed = found.witness.evidence.transactions()
-      expect found.witness.sightings.all((transaction, _) => needed.has(transaction))
+      for transaction, _ in found.witness.sightings {
+        var broken = copy found
+        _ = broken.witness.sightings.swap_remove(transaction)
+        expect not verify(history, broken)
+      }
     }
   }
 }
