@@ -58,6 +58,12 @@ fn time_final_reads() {
       + committed(count, _ => [:read(2, [])])
       + finals(one([:read(0, [-1, 0])]) + committed(count, _ => [:read(1, [])]))
   })
+
+  time_check("so is every writer of one long list", :only(:stale_snapshot), count => {
+    ending(:timed_out, 1, _ => [:append(0, -1), :append(1, 1)])
+      + committed(count, n => [:append(0, n)])
+      + finals(one([:read(0, [-1] + up_to(count))]) + committed(count, _ => [:read(1, [])]))
+  })
 }
 
 fn time_clients() {

@@ -15,7 +15,14 @@ pub data Unexpected { name: Text, kinds: Text, count: Size }
 pub data NotLinear { name: Text, slowdown: F64 }
 
 // No anomalies, or just one, or a number of them that include a kind, or that are all of it.
-pub type Expected = clean | only(Kind) | exactly(Size, Kind) | including(Kind) | all_of(Size, Kind)
+// With `anything`, only the time is judged.
+pub type Expected =
+  | clean
+  | only(Kind)
+  | exactly(Size, Kind)
+  | including(Kind)
+  | all_of(Size, Kind)
+  | anything
 
 fn is_met(expected: Expected, anomalies: [Anomaly]) -> Bool {
   match expected {
@@ -23,6 +30,7 @@ fn is_met(expected: Expected, anomalies: [Anomaly]) -> Bool {
     :only(kind) => anomalies is [found] and found.kind == kind
     :exactly(count, kind) => anomalies.size == count and anomalies.any(found => found.kind == kind)
     :all_of(count, kind) => anomalies.size == count and anomalies.all(found => found.kind == kind)
+    :anything => true
     :including(kind) => anomalies.any(found => found.kind == kind)
   }
 }
