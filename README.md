@@ -153,7 +153,9 @@ At every level, transactions commit in some order, and a list is their appends i
 
 src/execution.stet defines the levels exactly, and src/anomaly.stet the witnesses.
 
-Inferring dependencies takes time roughly linear in the history's size. A million of the demo's transactions took under 2 s to check when clean, and 6.5 s with 150,000 anomalies. The slowest shapes that were tried, such as a cycle through all of a million transactions, took about a minute. A million lost appends took under 7 s to record, check and describe.
+Inferring dependencies takes time roughly linear in the history's size. A million of the demo's transactions took under 2 s to check when clean, and 6.5 s with 150,000 anomalies. The slowest shapes that were tried, such as a cycle through all of a million transactions, took about a minute. A million lost appends took under 7 s to record, check and describe. A million transactions that all conflict on one key, or on three, took under 5 s to check.
+
+Shortening a cycle can still take quadratic time on a shape that's built for the purpose. The ring in REVIEWS.md took 8 s at 26,000 transactions, and 199 s at 104,000.
 
 Verifying or describing a witness is quick however long the lists that it cites, since a history indexes each list of over 4,096 values. That doubles the memory that those lists take.
 

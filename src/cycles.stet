@@ -84,7 +84,10 @@ fn rings_in(precedence: Precedence, components: Components, component: Size) -> 
   var rings = List<List<Size>>()
   for at in 0..starts.size by starts.size.ceil_div(searches_per_tangle) {
     start = starts[at]
-    path = tangle.shortest_path(start, node => tangle.successors(node).has(u32(start)))
+
+    // The search may test a node once for each edge into it, so the test can't scan its edges.
+    leads_back = List.filled_by(members.size, node => tangle.successors(node).has(u32(start)))
+    path = tangle.shortest_path(start, node => leads_back[node])
       else panic("every node of a tangle is on a cycle")
     rings.push(first_loop(path.filter_map(node => precedence.transaction_at(members[node]))))
   }
