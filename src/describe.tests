@@ -1,3 +1,4 @@
+import ./anomaly { Kind, Level }
 import ./notation { history_of }
 import ./search { find_anomalies }
 
@@ -74,6 +75,25 @@ test "a list is quoted in the same way, whether or not it's long enough to be in
   rest = List.filled_by(size - 3, n => "{n + 2}").join(",")
   expect details("{appends}; x=0,1,{rest},1")
     == "T1 read x as [0, 1, ..., 1], which has 1 more than once."
+}
+
+fn many(word: Str, separator: Str) -> Text { List.filled(1000, Text(word)).join(separator) }
+
+test "a description stays short however often a list repeats a timed-out append" {
+  (text, kind) = each(
+    (
+      "y+1; y+2; y+3; y=1,2 x+4 timed_out; x={many("4", ",")}; {many("y=3", ";")}",
+      Kind.incompatible_order,
+    ),
+    ("x+1 {many("y=7", " ")} timed_out; x={many("1", ",")}", Kind.garbage_read),
+  )
+
+  history = history_of(text)
+  anomalies = find_anomalies(history, each(Level.all))
+  expect anomalies.size == 1001
+  expect anomalies.count(found => found.kind is :duplicate_value) == 1
+  expect anomalies.count(found => found.kind == kind) == 1000
+  expect anomalies.map(found => describe(history, found).size).max() is some(size) and size < 1000
 }
 
 test "a loss says why the append was owed" {

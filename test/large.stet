@@ -156,6 +156,19 @@ fn time_witnesses() {
       + one([:read(0, padding(count) + up_to(count))])
   })
 
+  disagreements = Expected.exactly(large_size() + 1, :incompatible_order)
+  time_check("every disagreement rests on an append that's repeated", disagreements, count => {
+    committed(3, n => [:append(1, n + 1)])
+      + ending(:timed_out, 1, _ => [:read(1, [1, 2]), :append(0, 4)])
+      + one([:read(0, List.filled(count, 4))])
+      + committed(count, _ => [:read(1, [3])])
+  })
+
+  time_check("so does every bad read", :exactly(large_size() + 1, :garbage_read), count => {
+    ending(:timed_out, 1, _ => [Op<Int>.append(0, 1)] + List.filled(count, Op<Int>.read(1, [7])))
+      + one([:read(0, List.filled(count, 1))])
+  })
+
   for (keys, timeout_rate) in [(2, 0.0), (2, 0.5), (8, 0.1)] {
     name = "a store with {keys} shards, and {timeout_rate} of its replies lost"
     time_check(name, :including(:write_cycle), count => sharded(count, keys, timeout_rate))
