@@ -288,3 +288,34 @@ test "a description says how a transaction was settled exactly if its other line
     }
   }
 }
+
+// Some reads get many more copies of their values, in any place.
+fn with_repeats(edit rng: Rng, history: History<Text>) -> History<Text> {
+  var all = copy history.transactions
+  for edit transaction in all {
+    for edit op in transaction.ops {
+      :read(key, list) = copy op else continue
+      if list.is_empty() or rng.chance(0.7) { continue }
+      var longer = copy list
+      for _ in 0..rng.between(1, 40) {
+        longer.insert(rng.below(longer.size + 1), list[rng.below(list.size)])
+      }
+
+      op = :read(key, longer)
+    }
+  }
+
+  settled_like(history, all)
+}
+
+test "no description quotes more than eight values of a list, whatever it repeats" (seed: u64) {
+  var rng = random.new(seed)
+  for sample in marked_samples(seed) {
+    history = with_repeats(edit rng, sample)
+    for found in check(history, :strict_serializable) {
+      for quote in describe(history, found).split('[').list()[1..] {
+        expect quote.cut(']').0.split(',').filter(part => part != " ...").size <= 8
+      }
+    }
+  }
+}
