@@ -76,7 +76,8 @@ None.
   miss or real time.
 - Anomalies are listed from the weakest level up, and then by their first transaction. For a
   `lost_append`, that's the one that lost it.
-- `describe` quotes a list of more than eight values as its ends and the values that matter.
+- `describe` quotes a list of more than eight values as its ends and the values that matter, each
+  at its first two places. So no quote has more than eight.
 - Each choice takes one number, and depends on all that the workload was given before it. So to
   repeat a plan, give a new workload the same numbers from the start.
 - `Plan.observed` leaves out unanswered reads, so a witness's steps count the recorded operations and

@@ -147,16 +147,11 @@ fn read_text<K: Key + Copy + Owned + Shown>(history: History<K>, read: OpId, cit
   "T{read.transaction} read {key} as {excerpt(list, shown)}"
 }
 
+// A value's first two positions, which are enough to show that it's repeated.
 fn positions_of<K: Key + Copy + Owned>(history: History<K>, read: OpId, value: Int) -> List<Size> {
-  var positions = List<Size>(), start: Size = 0
-  while history.find_in(read, value, start) is some(at) {
-    decreases if history.op(read) is some(:read(_, list)) { list.size - start } else { 0 }
-
-    positions.push(at)
-    start = at + 1
-  }
-
-  positions
+  first = history.find_in(read, value) else return []
+  second = history.find_in(read, value, first + 1) else return [first]
+  [first, second]
 }
 
 // The values at some positions, which may be in any order and may repeat, with dots for each gap.

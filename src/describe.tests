@@ -64,6 +64,11 @@ test "a long list is cut down to its ends and the values that matter" {
     == "T1 read x as [1, ..., 5, 4, ..., 9], which has T0's 5 before T0's 4, and not after."
 }
 
+test "a value that's repeated is quoted at its first two places" {
+  expect details("x+1 x+2 x+3; x=1,2,3,2,2,2,2,2,2,3")
+    == "T1 read x as [1, 2, ..., 2, ..., 3], which has 2 more than once."
+}
+
 test "a list of eight is quoted in full" {
   expect details("x=1,2,3,4,5,6,7,8")
     == "T0 read x as [1, 2, 3, 4, 5, 6, 7, 8], which has 1, though nobody appended it."
