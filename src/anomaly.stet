@@ -54,13 +54,24 @@ pub data Sighting { read: OpId, append: OpId }
 // Follows the sightings from a transaction to the reader at the start of its chain, which is the
 // transaction itself if it has none. Returns none if the chain is circular or too long.
 internal fn Witness.chain_start(self, transaction: Size) -> Size? {
+  claim result == @start_within(transaction, max_chain + 1)
+
   var at = transaction
-  for _ in 0..max_chain + 1 {
+  for passed in 0..max_chain + 1 {
+    invariant @start_within(at, max_chain + 1 - passed) == @start_within(transaction, max_chain + 1)
+
     sighting = @sightings.get(at) else return at
     at = sighting.read.transaction
   }
 
   none
+}
+
+// The start of a transaction's chain, if the chain has at most `count` transactions.
+internal spec fn Witness.start_within(self, transaction: Size, count: Int) -> Size? {
+  if count <= 0 { return none }
+  sighting = @sightings.get(transaction) else return transaction
+  @start_within(sighting.read.transaction, count - 1)
 }
 
 pub type Evidence =

@@ -2,7 +2,7 @@
 
 part of verify
 
-import ./anomaly { Level, kind_of_cycle }
+import ./anomaly { Level, kind_of_cycle, max_chain }
 import ./execution { Execution, appends_by, must_follow }
 import ./visibility { about_read, is_applied_before, is_visible }
 
@@ -24,8 +24,12 @@ pub proof fn verified_is_impossible<K: Key + Copy + Owned>(
     }
 
     if witness.evidence is :cycle(cycle) { no_cycle(history, execution, witness, cycle) }
-    if witness.evidence is :lost(read, append, seen_by) {
-      nothing_is_lacking(history, execution, read, append, seen_by else append)
+    if witness.evidence is :lost(read, append, none) {
+      nothing_is_lacking(history, execution, read, append, append)
+    }
+
+    if witness.evidence is :lost(read, append, some(earlier)) {
+      seen_commit_is_whole(history, execution, witness, read, append, earlier)
     }
 
     if witness.evidence is :missed_commit(read, append) {
@@ -59,6 +63,33 @@ proof fn nothing_is_lacking<K: Key + Copy + Owned>(
 
   about_sees(history, execution, earlier, append)
   about_sees(history, execution, read, append)
+}
+
+// A final read has every append of a transaction that was seen before the final reads.
+proof fn seen_commit_is_whole<K: Key + Copy + Owned>(
+  history: History<K>,
+  execution: Execution,
+  witness: Witness,
+  read: OpId,
+  append: OpId,
+  earlier: OpId,
+) {
+  require execution.explains(history), has_true_sightings(history, witness)
+  claim not is_lost(history, witness, read, append, earlier)
+
+  if is_lost(history, witness, read, append, earlier)
+      and witness.chain_start(earlier.transaction) is some(start)
+      and append_seen(history, earlier, append) is some(seen) {
+    about_chain(history, execution, witness, earlier.transaction, max_chain + 1, start)
+    about_sees(history, execution, earlier, seen)
+    about_sees(history, execution, read, append)
+
+    // Read committed promises the value itself. The other levels put the append in the snapshot.
+    prove execution.lists_before_finals(history, earlier, seen)
+    prove execution.keeps_commits_whole(history, read, append)
+    prove must_follow(history, read.transaction, start)
+    prove execution.keeps_marks(history, start, read.transaction)
+  }
 }
 
 // Values are unique, so a list has an append's value exactly when that append is visible.
@@ -96,6 +127,38 @@ proof fn about_sees_first<K: Key + Copy + Owned>(
   if history.op(read) is some(:read(key, _)) { about_read(execution, history, read, key) }
 }
 
+spec fn has_true_sightings<K: Key + Copy + Owned>(history: History<K>, witness: Witness) -> Bool {
+  every transaction, sighting in witness.sightings {
+    sighting.append.transaction == transaction and sees(history, sighting.read, sighting.append)
+  }
+}
+
+// If a chain's start commits, each transaction on it does, and no later. If the start is also
+// before the final reads, so is each of those.
+proof fn about_chain<K: Key + Copy + Owned>(
+  history: History<K>,
+  execution: Execution,
+  witness: Witness,
+  transaction: Size,
+  count: Int,
+  start: Size,
+) {
+  require execution.explains(history), has_true_sightings(history, witness)
+  require witness.start_within(transaction, count) == start, execution.commits(start)
+  claim execution.position(transaction) <= execution.position(start)
+  claim if execution.level is :read_committed
+      and history.outcome(start) == :committed
+      and history.mark(start) is not some(:final) {
+    transaction == start or execution.before_finals.has(transaction)
+  }
+
+  if count > 0 and witness.sightings.get(transaction) is some(sighting) {
+    about_chain(history, execution, witness, sighting.read.transaction, count - 1, start)
+    about_sees(history, execution, sighting.read, sighting.append)
+    prove execution.lists_before_finals(history, sighting.read, sighting.append)
+  }
+}
+
 proof fn sightings_commit<K: Key + Copy + Owned>(
   history: History<K>,
   execution: Execution,
@@ -109,8 +172,8 @@ proof fn sightings_commit<K: Key + Copy + Owned>(
   claim every transaction: Size {
     if surely_committed(history, witness, transaction) { execution.commits(transaction) }
   } by {
-    if witness.sightings.get(transaction) is some(sighting) {
-      about_sees(history, execution, sighting.read, sighting.append)
+    if witness.sightings.has(transaction) and witness.chain_start(transaction) is some(start) {
+      about_chain(history, execution, witness, transaction, max_chain + 1, start)
     }
   }
 }
