@@ -87,7 +87,6 @@ proof fn seen_commit_is_whole<K: Key + Copy + Owned>(
     // Read committed promises the value itself. The other levels put the append in the snapshot.
     prove execution.lists_before_finals(history, earlier, seen)
     prove execution.keeps_commits_whole(history, read, append)
-    prove must_follow(history, read.transaction, start)
     prove execution.keeps_marks(history, start, read.transaction)
   }
 }
@@ -155,6 +154,8 @@ proof fn about_chain<K: Key + Copy + Owned>(
   if count > 0 and witness.sightings.get(transaction) is some(sighting) {
     about_chain(history, execution, witness, sighting.read.transaction, count - 1, start)
     about_sees(history, execution, sighting.read, sighting.append)
+
+    // This is the promise that passes "before the final reads" from a reader to its writer.
     prove execution.lists_before_finals(history, sighting.read, sighting.append)
   }
 }
