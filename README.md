@@ -153,7 +153,7 @@ At every level, transactions commit in some order, and a list is their appends i
 
 src/execution.stet defines the levels exactly, and src/anomaly.stet the witnesses.
 
-Inferring dependencies takes time roughly linear in the history's size. A million of the demo's transactions took under 2 s to check when clean, and 6.5 s with 150,000 anomalies. The slowest shapes that were tried, such as a cycle through all of a million transactions, took about a minute. A million lost appends took under 7 s to record, check and describe. A million transactions that all conflict on one key, or on three, took under 5 s to check.
+Inferring dependencies takes time roughly linear in the history's size. A million of the demo's transactions took under 3 s to record, check and describe when clean, and 9 s with 150,000 anomalies. The slowest shapes that were tried, such as a cycle through all of a million transactions, took about a minute. A million lost appends took under 7 s, even with a chain of eight reads each. A million transactions that all conflict on one key, or on three, took under 5 s to check.
 
 Shortening a cycle can still take quadratic time on a shape that's built for the purpose. The ring in REVIEWS.md took 8 s at 26,000 transactions, and 199 s at 104,000.
 
@@ -161,7 +161,7 @@ Verifying or describing a witness is quick however long the lists that it cites,
 
 ## What's proved
 The proofs rule out false accusations. They don't say that any anomaly is found, so a clean report proves nothing. They take the history as true, with its spans, marks and settlements. They also take the levels as src/execution.stet defines them. That those definitions allow all that a sound store may do is only tested.
-- If `verify` accepts a witness, however it was made, no store that keeps that level or a stronger one could have given the history. A transaction that timed out may have committed late or never. Once it's settled, it ended as it was settled, though its commit may still have been late. `verify` never panics.
+- If `verify` accepts a witness, however it was made, no store that keeps that level or a stronger one could have given the history. A transaction that timed out may have committed late or never. Once it's settled, it ended as it was settled, though its commit may still have been late. This covers witnesses with chains of reads, and losses of part of a commit. `verify` never panics.
 - So `check` never accuses a store falsely. Nor does it accuse transactions that ran one at a time, in an order that respects their marks and settlements, and at the strict level their spans. This is checked on every call: `check` verifies each witness, and would panic rather than return a bad one.
 - A history never has two appends of one value to a key, two transactions with one client and turn, or a final one that appends. `add` refuses a transaction only if it would break one of those rules, and then changes nothing. Otherwise it stores the transaction as it's given, and changes no settlement.
 - `settle` accepts exactly the transactions that timed out and aren't yet settled. It records that one settlement as it's given, and changes no other, nor anything that a transaction was recorded with. A refusal changes nothing.
@@ -180,11 +180,13 @@ The proofs are checked with sample key types and sources of numbers, and not wit
   - On random histories of up to 120, it agrees with a plain reference that works out the dependency between every pair (src/reference.tests). It reports the same bad reads, each level's graph has the same paths, and every group of cycles gives a witness.
   - On marked histories of up to 83, it names the same lost transactions and the same clients' reads as that reference, each once. Taking the marks off removes only the anomalies that need them.
   - Both comparisons with the reference cover settled histories too. Settling a transaction as aborted gives the report that recording it as aborted would have.
-  - At 100,000 transactions, it finds the number and kind of anomalies that were planted (the three large scripts in test/).
+  - They also cover histories in which most replies are lost, where chains of reads decide who committed. Chains of up to eight reads are followed, and `verify` rejects a witness with a broken or circular one (src/sightings.tests, src/verify.tests).
+  - When a store drops values at random after a serial run, exactly the damaged transactions that committed before the final reads are named as lost (src/losses.tests).
+  - At 100,000 transactions, it finds the number and kind of anomalies that were planted (the scripts in test/).
 - That the proofs' levels allow every execution that the search of commit orders finds.
 - That each step of a cycle is the strongest dependency there is, and that no transaction could be dropped from it without making the anomaly milder. Where up to 32 transactions have dependencies of one kind, each on a key of its own, the witness is their shortest cycle. In general a shorter one may exist.
-- That the time is roughly linear. For each of 40 shapes, those scripts fail if a history of 100,000 transactions or steps takes over ten times as long as 100 histories of 1,000. They time recording, settling and checking, both with and without describing every anomaly. That catches a quadratic step on those shapes, and not a constant slowdown.
+- That the time is roughly linear. For each of 50 written shapes, and 40 drawn shapes of conflict on a few keys, those scripts fail if a history of 100,000 transactions or steps takes over ten times as long as 100 histories of 1,000. They time recording, settling and checking, both with and without describing every anomaly. That catches a quadratic step on those shapes, and not a constant slowdown. Two histories of a million conflicts each have to be checked in under a minute.
 - That the generator's choices of lengths, keys and operations follow the options, and that none can be told from the one before it. This is tested statistically, with 16 random bits at any position and with generated congruential generators (src/workload.tests). With six common sources, the demo's lost updates and write skews are found (demo/players.tests).
 - That the example in "Testing a store" passes its sound store, and names what that store loses if it's emptied or drops one value before the final reads (test/readme.sh). The demo catches a dropped value too.
 - That a refusal gives the right reason.
-- An anomaly's name within its level, and the wording of witnesses, which includes saying how a transaction was settled.
+- An anomaly's name within its level, and the wording of witnesses, which includes saying how a transaction was settled, and quoting at most eight values of a list.
