@@ -3,7 +3,7 @@ import ./src/model {
   Lists, applied, can_explain, list_in, random_history, recorded, settled_at_random,
   with_replies_lost,
 }
-import ./src/notation { history_of, op }
+import ./src/notation { history_of, op, report_of }
 
 // The names of what's found at the strongest level.
 fn found_in(text: Str) -> Text {
@@ -128,6 +128,20 @@ test "each kind of cycle is named" {
   expect found_in("x= y+1; y= x+1") == "write_skew"
 }
 
+test "a reader may see half of a commit, unless the reader is known to have committed" {
+  level = each(Level.all)
+  expect report_of("x+1 y+1; x=1 y= {each("aborted", "timed_out")}", level).is_empty()
+  kinds = report_of("x+1 y+1; x=1 y= settled:committed", level).map(evidence => evidence.kind())
+  expect kinds == if level is :read_committed { [] } else { [Kind.read_skew] }
+}
+
+test "a store that merges concurrent appends to a key is accused from snapshot isolation up" {
+  (text, level) = ("y= x+1; x+2 y+3; x=2,1 y=3", each(Level.all))
+  skew = Evidence.cycle([:missed(op(0), op(1, 1)), :appended_before(op(2), op(1), op(0, 1))])
+  expect skew.kind() is :read_skew
+  expect report_of(text, level) == if level is :read_committed { [] } else { [skew] }
+}
+
 test "a read-only transaction can complete a write skew" {
   expect found_in("x= y= x+1; y= y+1") == ""
   expect found_in("x= y= x+1; y= y+1; x= y=1") == "write_skew"
@@ -231,6 +245,14 @@ test "times and values may be any Int" {
 test "the weakest level's anomalies come first, and then the earliest" {
   expect found_in("x= y+1; y= x+1; a= a+1; a= a+2; b+1; b= b=1; c=1")
     == "garbage_read lost_update read_skew write_skew"
+}
+
+test "a loss is listed among the other anomalies, by the transaction that lost it" {
+  expect report_of("z=9; x+1; y=7; x= final", each(Level.all)) == [
+    Evidence.bad_read(op(0), :garbage(9)),
+    :lost(op(3), op(1), none),
+    :bad_read(op(2), :garbage(7)),
+  ]
 }
 
 test "keys may be numbers" {

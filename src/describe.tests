@@ -192,3 +192,34 @@ test "so it does for one whose read only shows that another committed" {
       T1 timed out, and was settled as committed.
     """
 }
+
+// The description of a history's only anomaly.
+fn described_at(text: Str, level: Level) -> Text {
+  history = history_of(text)
+  [found] = find_anomalies(history, level) else panic("not one")
+  describe(history, found)
+}
+
+test "a loss's chain comes first, and goes on through a reader that's settled as committed" {
+  text = "x+1 timed_out; x=1 y+2 settled:committed; y=2; x= final"
+  expect described_at(text, each(Level.all)) == """
+    lost append, which read committed forbids:
+      T0 timed out, but it committed: T1 read x as [1], which has T0's 1.
+      T1 timed out, but it committed: T2 read y as [2], which has T1's 2.
+      T2 was acknowledged, and T3 is final.
+      T3 read x as [], which lacks T0's 1.
+      T1 timed out, and was settled as committed.
+    """
+}
+
+test "a timed-out turn's chain comes last, and the writer that it missed needs none" {
+  text = "x+1 timed_out; 1#1 x=1; 1#2 x= y+2 timed_out; y=2 z+3 timed_out; z=3"
+  expect described_at(text, each(Level.all)) == """
+    non monotonic read, which read committed forbids:
+      T1 read x as [1], which has T0's 1.
+      T1 was acknowledged as client 1's turn 1, and T2 is its turn 2.
+      T2 read x as [], which lacks T0's 1.
+      T2 timed out, but it committed: T3 read y as [2], which has T2's 2.
+      T3 timed out, but it committed: T4 read z as [3], which has T3's 3.
+    """
+}

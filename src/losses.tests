@@ -71,6 +71,17 @@ test "each final read may show other losses" {
     == [Evidence.lost(op(5), op(1), none), :lost(op(4), op(2), none)]
 }
 
+test "a flawed read still shows that a timed-out transaction committed before the final reads" {
+  expect report_of("x+1 y+2 timed_out; x=1,7; y= final", each(Level.all))
+    == [Evidence.lost(op(2), op(0, 1), op(1)), :bad_read(op(1), :garbage(7))]
+}
+
+test "a final read that aborts or times out checks nothing, and one that's run again does" {
+  (text, level) = ("x+1; x= final aborted; x= final timed_out", each(Level.all))
+  expect report_of(text, level).is_empty()
+  expect report_of("{text}; x= final", level) == [Evidence.lost(op(3), op(0), none)]
+}
+
 // Every transaction takes effect, one at a time, though many replies are lost.
 fn run_in_turn(edit rng: Rng, edit state: Lists) -> List<Transaction<Text>> {
   List.filled_by(rng.between(2, 8), number => {

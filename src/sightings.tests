@@ -28,6 +28,11 @@ test "the writer committed before the final reads if the reader did" {
   expect report_of("{pair}; y=2 settled:committed; x= final; y=2 final", level).is_empty()
 }
 
+test "a chain that starts at a final read shows that a transaction committed, and not when" {
+  expect report_of("x+1 z=9 timed_out; x=1 y+2 timed_out; y=2 final; x= final", each(Level.all))
+    == [Evidence.bad_read(op(0, 1), :garbage(9))]
+}
+
 // T0 appends to k0, and each later one reads the last one's append. All but the last time out.
 fn chain(reads: Size, first_step: Str) -> Text {
   links = List.filled_by(reads, n => {
