@@ -38,8 +38,8 @@ pub table Kind              | level: Level {
 
 pub data Anomaly { kind: Kind, witness: Witness }
 
-// Each witness carries its own chains, so without a limit, n anomalies along one chain would take
-// n^2 / 2 sightings to report.
+// The most sightings that a chain may have. Each witness carries its own chains, so without a
+// limit, n anomalies along one chain would take n^2 / 2 sightings to report.
 pub const max_chain = 8
 
 // `sightings` has an entry for each timed-out transaction that the evidence needs to have
@@ -54,23 +54,23 @@ pub data Sighting { read: OpId, append: OpId }
 // Follows the sightings from a transaction to the reader at the start of its chain, which is the
 // transaction itself if it has none. Returns none if the chain is circular or too long.
 internal fn Witness.chain_start(self, transaction: Size) -> Size? {
-  claim result == @start_within(transaction, max_chain + 1)
+  claim result == @start_within(transaction, max_chain)
 
   var at = transaction
-  for passed in 0..max_chain + 1 {
-    invariant @start_within(at, max_chain + 1 - passed) == @start_within(transaction, max_chain + 1)
+  for followed in 0..max_chain {
+    invariant @start_within(at, max_chain - followed) == @start_within(transaction, max_chain)
 
     sighting = @sightings.get(at) else return at
     at = sighting.read.transaction
   }
 
-  none
+  if @sightings.has(at) { none } else { at }
 }
 
-// The start of a transaction's chain, if the chain has at most `count` transactions.
+// The start of a transaction's chain, if the chain has at most `count` sightings.
 internal spec fn Witness.start_within(self, transaction: Size, count: Int) -> Size? {
-  if count <= 0 { return none }
   sighting = @sightings.get(transaction) else return transaction
+  if count <= 0 { return none }
   @start_within(sighting.read.transaction, count - 1)
 }
 

@@ -80,7 +80,7 @@ proof fn seen_commit_is_whole<K: Key + Copy + Owned>(
   if is_lost(history, witness, read, append, earlier)
       and witness.chain_start(earlier.transaction) is some(start)
       and append_seen(history, earlier, append) is some(seen) {
-    about_chain(history, execution, witness, earlier.transaction, max_chain + 1, start)
+    about_chain(history, execution, witness, earlier.transaction, max_chain, start)
     about_sees(history, execution, earlier, seen)
     about_sees(history, execution, read, append)
 
@@ -174,7 +174,7 @@ proof fn sightings_commit<K: Key + Copy + Owned>(
     if surely_committed(history, witness, transaction) { execution.commits(transaction) }
   } by {
     if witness.sightings.has(transaction) and witness.chain_start(transaction) is some(start) {
-      about_chain(history, execution, witness, transaction, max_chain + 1, start)
+      about_chain(history, execution, witness, transaction, max_chain, start)
     }
   }
 }
