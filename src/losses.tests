@@ -1,6 +1,6 @@
 import random { Rng }
 import ../isolation { check }
-import ./anomaly { Level }
+import ./anomaly { Evidence, Level }
 import ./history { Mark, Op, Outcome, Transaction }
 import ./model { Lists, applied, before_finals_in, list_in, recorded }
 import ./notation { op, report_of }

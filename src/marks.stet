@@ -28,8 +28,10 @@ pub fn Marks.is_final(self, transaction: Size) -> Bool {
   @standings[transaction].mark is some(:final)
 }
 
-// Whether the final transactions follow this one.
-pub fn Marks.is_before_finals(self, transaction: Size) -> Bool {
+pub fn Marks.has_finals(self) -> Bool { @standings.any(each => each.mark is some(:final)) }
+
+// Nothing follows a transaction that timed out, even if it committed before the final reads.
+pub fn Marks.is_followed_by_finals(self, transaction: Size) -> Bool {
   @is_acknowledged(transaction) and not @is_final(transaction)
 }
 
@@ -48,7 +50,7 @@ pub fn Marks.turns(self) -> List<Turn> {
 }
 
 pub fn Marks.follows(self, later: Size, earlier: Size) -> Bool {
-  if @is_final(later) { return @is_before_finals(earlier) }
+  if @is_final(later) { return @is_followed_by_finals(earlier) }
   @is_acknowledged(earlier)
     and @turn_of(earlier) is some(first)
     and @turn_of(later) is some(second)

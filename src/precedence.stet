@@ -123,7 +123,7 @@ fn Builder.add_turns(edit self, marks: Marks) {
 fn Builder.add_finals(edit self, marks: Marks, transaction_count: Size) {
   relay = @new_relay()
   for transaction in 0..transaction_count {
-    if marks.is_before_finals(transaction) { @edges.push((transaction, relay)) }
+    if marks.is_followed_by_finals(transaction) { @edges.push((transaction, relay)) }
     if marks.is_final(transaction) { @edges.push((relay, @snapshot(transaction))) }
   }
 }

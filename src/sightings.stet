@@ -4,20 +4,20 @@ import ./anomaly { Sighting, max_chain }
 import ./by_key { KeyOps }
 
 // Each transaction's sighting is the last read of a shortest chain to it.
-pub type Sightings { by_writer: Map<Size, Sighting> = Map() }
+pub type Sightings { by_writer: Map<Size, Sighting> }
 
-// Follows chains from the transactions that can start one, through those that are in doubt.
+// Follows chains from the transactions that can start one, through those that need a sighting.
 pub fn Sightings.new(
   keys: [KeyOps],
   is_start: fn(Size) -> Bool,
-  is_in_doubt: fn(Size) -> Bool,
+  needs_sighting: fn(Size) -> Bool,
 ) -> Sightings {
   var all = Map<Size, Sighting>(), latest = Map<Size, Sighting>()
   for length in 0..max_chain {
     latest = seen_by(
       keys,
       reader => if length == 0 { is_start(reader) } else { latest.has(reader) },
-      writer => is_in_doubt(writer) and not all.has(writer),
+      writer => needs_sighting(writer) and not all.has(writer),
     )
 
     if latest.is_empty() { break }
@@ -50,8 +50,6 @@ fn seen_by(
 
   found
 }
-
-pub fn Sightings.empty() -> Sightings { Sightings {} }
 
 pub fn Sightings.of(self, transaction: Size) -> Sighting? { @by_writer.get(transaction) }
 
