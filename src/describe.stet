@@ -1,6 +1,6 @@
 // Puts a witness into words, quoting the history.
 
-import ./anomaly { Anomaly, Dependency, Flaw }
+import ./anomaly { Anomaly, Dependency, Flaw, Sighting, Witness }
 import ./history { History, OpId, Settlement, Span }
 import ./verify { append_seen, verify }
 
@@ -13,9 +13,28 @@ pub fn describe<K: Key + Copy + Owned + Shown>(history: History<K>, anomaly: Ano
     "{spaced(anomaly.kind.name)}, which {spaced(anomaly.kind.level.name)} forbids:",
   ]
 
-  var chains =
-    anomaly.witness.sightings.map((_, each) => sighting_text(history, each.read, each.append))
-  match anomaly.witness.evidence {
+  // A loss's chain says why the append was owed, so it comes first.
+  witness = anomaly.witness
+  if witness.evidence is :lost(_, _, _) {
+    add_chains(edit lines, history, witness)
+    add_evidence(edit lines, history, witness)
+  } else {
+    add_evidence(edit lines, history, witness)
+    add_chains(edit lines, history, witness)
+  }
+
+  add_settlements(edit lines, history, witness)
+  lines.join("\n  ")
+}
+
+fn spaced(name: Str) -> Text { name.replace("_", " ") }
+
+fn add_evidence<K: Key + Copy + Owned + Shown>(
+  edit lines: List<Text>,
+  history: History<K>,
+  witness: Witness,
+) {
+  match witness.evidence {
     :bad_read(read, flaw) => lines.push("{flaw_text(history, read, flaw)}.")
     :disagreement(read, append, other_read, other_append) => {
       lines.push("{order_text(history, read, append, other_append)}.")
@@ -25,14 +44,7 @@ pub fn describe<K: Key + Copy + Owned + Shown>(history: History<K>, anomaly: Ano
       lines.push("T{step.source()} precedes T{step.target()}: {reason_text(history, step)}.")
     }
     :lost(read, append, seen_by) => {
-      if seen_by is some(earlier) {
-        seen = append_seen(history, earlier, append) else panic("a verified loss was seen")
-        lines.push(sighting_text(history, earlier, seen))
-      }
-
-      // A loss's chain says why the append was owed, so it comes first.
-      lines.append(replace(edit chains, []))
-      start = anomaly.witness.chain_start((seen_by else append).transaction)
+      start = witness.chain_start((seen_by else append).transaction)
         else panic("a verified chain has a start")
       lines.push("{follows_text(history, start, read.transaction)}.")
       lines.push("{miss_text(history, read, append)}.")
@@ -47,28 +59,40 @@ pub fn describe<K: Key + Copy + Owned + Shown>(history: History<K>, anomaly: Ano
       lines.push("{miss_text(history, read, append)}.")
     }
   }
+}
 
-  lines.append(chains)
+fn add_chains<K: Key + Copy + Owned + Shown>(
+  edit lines: List<Text>,
+  history: History<K>,
+  witness: Witness,
+) {
+  for sighting in all_sightings(history, witness) {
+    reason = reason_text(history, :saw(sighting.read, sighting.append))
+    lines.push("T{sighting.append.transaction} timed out, but it committed: {reason}.")
+  }
+}
+
+// A loss has the first read of its chain in its evidence, which doesn't say what that read saw. A
+// caller may have made the witness, so only the history can tell.
+fn all_sightings<K: Key + Copy + Owned>(history: History<K>, witness: Witness) -> List<Sighting> {
+  :lost(_, lost, some(read)) = witness.evidence else return witness.sightings.values()
+  append = append_seen(history, read, lost) else panic("a verified loss was seen")
+  [Sighting { read, append }] + witness.sightings.values()
+}
+
+fn add_settlements<K: Key + Copy + Owned>(
+  edit lines: List<Text>,
+  history: History<K>,
+  witness: Witness,
+) {
   var settled = Map<Size, Settlement>()
-  for transaction in anomaly.witness.cited() {
+  for transaction in witness.cited() {
     if history.settlement(transaction) is some(settlement) { settled[transaction] = settlement }
   }
 
   for transaction in settled.keys().sorted() {
     lines.push("T{transaction} timed out, and was settled as {settled[transaction].name}.")
   }
-
-  lines.join("\n  ")
-}
-
-fn spaced(name: Str) -> Text { name.replace("_", " ") }
-
-fn sighting_text<K: Key + Copy + Owned + Shown>(
-  history: History<K>,
-  read: OpId,
-  append: OpId,
-) -> Text {
-  "T{append.transaction} timed out, but it committed: {reason_text(history, :saw(read, append))}."
 }
 
 fn follows_text<K: Key + Copy + Owned>(history: History<K>, earlier: Size, later: Size) -> Text {
