@@ -1,12 +1,8 @@
 import random
-import ./by_key
-import ./commits { Commits }
-import ./anomaly { Evidence }
+import ./facts { facts_in }
 import ./history { History }
 import ./notation { history_of }
-import ./order { recover }
 import ./search { find_anomalies }
-import ./timeline { times_in }
 import ./wiring { Edge, Wire, random_tangle, ring_of, wired }
 
 // A history whose cycles are all forbidden at this level, and at no weaker one.
@@ -60,11 +56,8 @@ test "however large a tangle is, it gets at most 32 searches" {
   // At serializable there's a relay on each edge, which mustn't use up a search.
   level = each(Level.read_committed, Level.serializable)
   history = history_with(count, ring_of(count), level)
-  keys = by_key.group(history)
-  commits = Commits.new(history, keys)
-  var found = List<Evidence>()
-  orders = keys.map(ops => recover(ops, commits, edit found))
-  precedence = Precedence.new(times_in(history, commits), orders, level)
+  facts = facts_in(history)
+  precedence = Precedence.new(facts.times, facts.orders, level)
   components = precedence.graph.strongly_connected_components()
   searches = rings_in(precedence, components, components.labels[0]).size
   expect if count <= 32 { searches == count } else { 16 < searches <= 32 }

@@ -1,13 +1,8 @@
-import ./by_key
+import ./facts { facts_in }
 import ./notation { history_of, op }
 
 // The order of the history's first key.
-fn order_of(text: Str) -> Order {
-  history = history_of(text)
-  keys = by_key.group(history)
-  var found = List<Evidence>()
-  recover(keys[0], Commits.new(history, keys), edit found)
-}
+fn order_of(text: Str) -> Order { facts_in(history_of(text)).orders[0] }
 
 test "the writers that were read come first, in the order of the longest read" {
   order = order_of("x+1; x+2 x+3; x+4; x=4; x=4,2,3; x=")

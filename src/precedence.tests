@@ -1,22 +1,14 @@
 import random
-import ./anomaly { Evidence }
-import ./by_key
-import ./commits { Commits }
+import ./facts { facts_in }
 import ./faulty_store { long_history }
 import ./history { History }
-import ./marks { marks_in }
 import ./model { random_history }
 import ./notation { history_of }
-import ./order { recover }
 import ./reference { reference_for }
-import ./timeline { times_in }
 
 fn precedence_in(history: History<Text>, level: Level) -> Precedence {
-  keys = by_key.group(history)
-  commits = Commits.new(history, keys)
-  var found = List<Evidence>()
-  orders = keys.map(ops => recover(ops, commits, edit found))
-  Precedence.new(times_in(history, commits), orders, level, marks_in(history, commits))
+  facts = facts_in(history)
+  Precedence.new(facts.times, facts.orders, level, facts.marks)
 }
 
 fn first_with_a_cycle(text: Str) -> Level? {

@@ -1,17 +1,15 @@
 // Looks for anomalies. Nothing here is trusted: each witness is verified before it's reported.
 
 import ./anomaly { Anomaly, Evidence, Level, Witness }
-import ./by_key { KeyOps }
 import ./clients
-import ./commits { Commits }
 import ./cycles
+import ./facts { Facts, facts_in }
 import ./history { History }
 import ./links { Links }
 import ./losses
-import ./marks { Marks, marks_in }
+import ./marks { Marks }
 import ./order { Order }
 import ./precedence { Precedence }
-import ./timeline { times_in }
 
 // Returns the anomalies of each level in turn, from the weakest up to `strongest`, and each level's
 // in the history's order.
@@ -19,12 +17,9 @@ pub fn find_anomalies<K: Key + Copy + Owned>(
   history: History<K>,
   strongest: Level,
 ) -> List<Anomaly> {
-  keys = by_key.group(history)
-  commits = Commits.new(history, keys)
-  var bad_reads = List<Evidence>()
-  orders = keys.map(ops => order.recover(ops, commits, edit bad_reads))
-  var found = bad_reads.map(evidence => commits.witness(evidence))
-  times = times_in(history, commits)
+  facts = facts_in(history)
+  Facts { commits, orders, times, .. } = facts
+  var found = facts.bad_reads.map(evidence => commits.witness(evidence))
   links = Links.new(times, orders)
   levels = Level.all.filter(level => strongest.is_at_least(level))
   for level in levels {
@@ -35,8 +30,8 @@ pub fn find_anomalies<K: Key + Copy + Owned>(
   }
 
   // The marks get a search of their own, so that they can't change what's found without them.
-  if marks_in(history, commits) is some(marks) {
-    trusted = judge_reads(history, keys, orders, commits, marks, edit found)
+  if facts.marks is some(marks) {
+    trusted = judge_reads(history, facts, marks, edit found)
     marked_links = Links.new(times, trusted, marks)
     for level in levels {
       precedence = Precedence.new(times, trusted, level, marks)
@@ -54,12 +49,11 @@ pub fn find_anomalies<K: Key + Copy + Owned>(
 // fault, whose witnesses go in `found`.
 fn judge_reads<K: Key + Copy + Owned>(
   history: History<K>,
-  keys: [KeyOps],
-  orders: [Order],
-  commits: Commits,
+  facts: Facts,
   marks: Marks,
   edit found: List<Witness>,
 ) -> List<Order> {
+  Facts { keys, commits, orders, .. } = facts
   var at_fault = losses.find(keys, commits, marks, edit found)
   var faults = List<Evidence>()
   for key, ops in keys {
