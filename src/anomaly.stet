@@ -51,6 +51,11 @@ pub data Witness { evidence: Evidence, sightings: Map<Size, Sighting> = Map() }
 // A transaction that committed read this append, so the transaction that made it committed too.
 pub data Sighting { read: OpId, append: OpId }
 
+// The anomaly that this witness shows, if it's true.
+internal fn Witness.into_anomaly(take self) -> Anomaly {
+  Anomaly { kind: @evidence.kind(), witness: self }
+}
+
 // Follows the sightings from a transaction to the reader at the start of its chain, which is the
 // transaction itself if it has none. Returns none if the chain is circular or too long.
 internal fn Witness.chain_start(self, transaction: Size) -> Size? {

@@ -1,6 +1,6 @@
 // Works out which transactions are known to have committed. Only those are held to any rule.
 
-import ./anomaly { Evidence, Witness }
+import ./anomaly { Anomaly, Evidence, Witness }
 import ./by_key { KeyOps }
 import ./history { History, Outcome }
 import ./sightings { Sightings }
@@ -33,8 +33,10 @@ pub fn Commits.has(self, transaction: Size) -> Bool {
 
 pub fn Commits.has_aborted(self, transaction: Size) -> Bool { @fates[transaction] is :aborted }
 
-// Completes some evidence with the chains that show that its timed-out transactions committed.
-pub fn Commits.witness(self, take evidence: Evidence) -> Witness {
-  sightings = @seen.chains_to(evidence.transactions())
-  Witness { evidence, sightings }
+// Completes each piece of evidence with the chains that show that its timed-out transactions
+// committed.
+pub fn Commits.anomalies(self, found: [Evidence]) -> List<Anomaly> {
+  found.map(evidence => {
+    Witness { evidence, sightings: @seen.chains_to(evidence.transactions()) }.into_anomaly()
+  })
 }

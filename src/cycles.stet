@@ -1,7 +1,7 @@
-// Picks a few short cycles out of a level's graph.
+// Picks a few short cycles out of each level's graph.
 
 import graph { Components, Graph }
-import ./anomaly { Dependency, Kind, Level, after, kind_of_cycle }
+import ./anomaly { Dependency, Evidence, Kind, Level, after, kind_of_cycle }
 import ./links { Links }
 import ./precedence { Precedence }
 import ./shorten { shorten }
@@ -9,22 +9,20 @@ import ./shorten { shorten }
 // Each search takes time linear in its tangle, so a fixed number keeps the total linear.
 const searches_per_tangle = 32
 
-// A tangle is a strongly connected component, which can hold exponentially many cycles. This
-// returns, for each tangle, the shortest cycle that was found of each kind that belongs to this
-// level. A cycle that a weaker level forbids is left to the search of that level's graph. If
-// `unmarked` is given, so is a cycle that those links forbid, since it doesn't need the marks.
-pub fn find(
-  precedence: Precedence,
-  links: Links,
-  level: Level,
-  unmarked: read Links? = none,
-) -> List<List<Dependency>> {
-  components = precedence.graph.strongly_connected_components()
-  var found = List<List<Dependency>>()
-  for component in 0..components.count {
-    if components.members(component).size == 1 { continue }
-    rings = rings_in(precedence, components, component)
-    found.append(shortest_of_each_kind(rings, links, level, unmarked).values())
+// A tangle is a strongly connected component of a level's graph, and can hold exponentially many
+// cycles. For each level up to `strongest`, and each of its tangles, this returns the shortest
+// cycle that was found of each kind that belongs to that level. A cycle that a weaker level forbids
+// is left to the search of that level's graph.
+pub fn find(links: Links, strongest: Level) -> List<Evidence> {
+  var found = List<Evidence>()
+  for level in Level.all.filter(level => strongest.is_at_least(level)) {
+    precedence = links.precedence(level)
+    components = precedence.graph.strongly_connected_components()
+    for component in 0..components.count {
+      if components.members(component).size == 1 { continue }
+      rings = rings_in(precedence, components, component)
+      for _, cycle in shortest_of_each_kind(rings, links, level) { found.push(:cycle(cycle)) }
+    }
   }
 
   found
@@ -34,10 +32,9 @@ fn shortest_of_each_kind(
   rings: [List<Size>],
   links: Links,
   level: Level,
-  unmarked: read Links?,
 ) -> Map<Kind, List<Dependency>> {
   claim every ring in rings {
-    if witness_for(ring, links) returns cycle and is_sought(cycle, level, unmarked) returns sought {
+    if witness_for(ring, links) returns cycle and is_sought(cycle, links, level) returns sought {
       not sought or is_matched(cycle, result)
     }
   }
@@ -49,7 +46,7 @@ fn shortest_of_each_kind(
     invariant every kind, cycle in shortest { kind_of_cycle(cycle) == kind and kind.level == level }
 
     cycle = witness_for(ring, links)
-    if not is_sought(cycle, level, unmarked) { continue }
+    if not is_sought(cycle, links, level) { continue }
     kind = kind_of_cycle(cycle)
     if shortest.get(kind) is not some(best) or cycle.size < best.size { shortest[kind] = cycle }
   }
@@ -57,12 +54,12 @@ fn shortest_of_each_kind(
   shortest
 }
 
-fn is_sought(cycle: [Dependency], level: Level, unmarked: read Links?) -> Bool {
+// A cycle that doesn't need the marks is left to the search without them.
+fn is_sought(cycle: [Dependency], links: Links, level: Level) -> Bool {
   claim if result { kind_of_cycle(cycle).level == level }
-  claim if unmarked is none { result == (kind_of_cycle(cycle).level == level) }
+  claim if not links.has_marks() { result == (kind_of_cycle(cycle).level == level) }
 
-  kind_of_cycle(cycle).level == level
-    and not (unmarked is some(links) and links.forbids_ring(cycle, level))
+  kind_of_cycle(cycle).level == level and not links.is_forbidden_unmarked(cycle, level)
 }
 
 // Whether a cycle of this one's kind was kept that's no longer than it.

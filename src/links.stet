@@ -3,6 +3,7 @@
 import ./anomaly { Dependency, Level, kind_of_cycle }
 import ./marks { Marks }
 import ./order { Order, View }
+import ./precedence { Precedence }
 import ./timeline { Times }
 
 // What one transaction did with one key: its position among the writers, and the reads that saw the
@@ -10,9 +11,17 @@ import ./timeline { Times }
 type Access { key: Size, rank: Size? = none, least: View? = none, most: View? = none }
 
 // Each transaction's accesses are sorted by key.
-pub type Links { times: [Times], orders: [Order], marks: read Marks?, accesses: List<List<Access>> }
+pub type Links {
+  times: [Times],
+  orders: [Order],
+  accesses: List<List<Access>>,
+  marking: Marking? = none,
+}
 
-pub fn Links.new(times: [Times], orders: [Order], marks: read Marks? = none) -> Links {
+// Links that count the marks keep the ones that don't, to tell which cycles need the marks.
+type Marking { marks: read Marks, unmarked: read Links }
+
+pub fn Links.new(times: [Times], orders: [Order]) -> Links {
   var accesses = List.filled(times.size, List<Access>())
   for key, order in orders {
     for rank, append in order.writers {
@@ -26,12 +35,24 @@ pub fn Links.new(times: [Times], orders: [Order], marks: read Marks? = none) -> 
     }
   }
 
-  Links { times, orders, marks, accesses }
+  Links { times, orders, accesses }
 }
+
+// The links among the same transactions, by their marks and by the reads in `trusted`.
+pub fn Links.with_marks(self, marks: Marks, trusted: [Order]) -> Links {
+  Links { ..Links.new(@times, trusted), marking: Marking { marks, unmarked: self } }
+}
+
+pub fn Links.has_marks(self) -> Bool { @marking is not none }
 
 fn access_to(edit accesses: List<Access>, key: Size) -> edit Access {
   if accesses.last()?.key != key { accesses.push(Access { key }) }
   accesses[accesses.size - 1]
+}
+
+// The graph of these links at a level.
+pub fn Links.precedence(self, level: Level) -> Precedence {
+  Precedence.new(@times, @orders, level, @marking?.marks)
 }
 
 // Returns the strongest dependency from source to target, so that a cycle gets its gravest name.
@@ -42,7 +63,7 @@ pub fn Links.between(self, source: Size, target: Size) -> Dependency? {
     on_key(@orders[access.key], try @access(source, access.key), try @access(target, access.key))
   })
 
-  if @marks is some(marks) and marks.follows(target, source) {
+  if @marking is some(marking) and marking.marks.follows(target, source) {
     found.push(:followed_by(source, target))
   }
 
@@ -50,9 +71,13 @@ pub fn Links.between(self, source: Size, target: Size) -> Dependency? {
   if @times[source].precedes(@times[target]) { :finished_before(source, target) } else { none }
 }
 
-// Whether these links join a cycle's transactions, in its order, in a way that a level forbids.
-pub fn Links.forbids_ring(self, cycle: [Dependency], level: Level) -> Bool {
-  steps = cycle.filter_map(step => @between(step.source(), step.target()))
+// Whether these links count the marks, though a level forbids a cycle's ring of transactions
+// without them.
+pub fn Links.is_forbidden_unmarked(self, cycle: [Dependency], level: Level) -> Bool {
+  claim if result { @has_marks() }
+
+  marking = @marking else return false
+  steps = cycle.filter_map(step => marking.unmarked.between(step.source(), step.target()))
   steps.size == cycle.size and level.is_at_least(kind_of_cycle(steps).level)
 }
 

@@ -1,6 +1,6 @@
 // Finds the appends that final reads lack.
 
-import ./anomaly { Witness }
+import ./anomaly { Anomaly, Witness }
 import ./by_key { KeyOps }
 import ./commits { Commits }
 import ./history { OpId }
@@ -37,13 +37,13 @@ fn BeforeFinals.witness(self, read: OpId, append: OpId) -> Witness {
   }
 }
 
-// Adds a witness to `found` once for each transaction that lost anything, and returns every read
+// Adds an anomaly to `found` once for each transaction that lost anything, and returns every read
 // that shows a loss, whether or not it's cited. A read counts here even if it's flawed.
 pub fn find(
   keys: [KeyOps],
   commits: Commits,
   marks: Marks,
-  edit found: List<Witness>,
+  edit found: List<Anomaly>,
 ) -> Set<OpId> {
   if not marks.has_finals() { return Set() }
   before_finals = BeforeFinals.new(keys, commits, marks)
@@ -60,7 +60,9 @@ pub fn find(
       if values.count(value => owed.has(value)) < owed.size { at_fault.add(read.id) }
       for value in not_yet_lost.filter(each => not values.has(each)) {
         append = owed[value]
-        if named.add(append.transaction) { found.push(before_finals.witness(read.id, append)) }
+        if named.add(append.transaction) {
+          found.push(before_finals.witness(read.id, append).into_anomaly())
+        }
       }
 
       not_yet_lost.retain(value => values.has(value))

@@ -1,6 +1,6 @@
 // Looks for anomalies. Nothing here is trusted: each witness is verified before it's reported.
 
-import ./anomaly { Anomaly, Evidence, Level, Witness }
+import ./anomaly { Anomaly, Evidence, Level }
 import ./clients
 import ./cycles
 import ./facts { Facts, facts_in }
@@ -8,8 +8,6 @@ import ./history { History }
 import ./links { Links }
 import ./losses
 import ./marks { Marks }
-import ./order { Order }
-import ./precedence { Precedence }
 
 // Returns the anomalies of each level in turn, from the weakest up to `strongest`, and each level's
 // in the history's order.
@@ -18,48 +16,47 @@ pub fn find_anomalies<K: Key + Copy + Owned>(
   strongest: Level,
 ) -> List<Anomaly> {
   facts = facts_in(history)
-  Facts { commits, orders, times, .. } = facts
-  var found = facts.bad_reads.map(evidence => commits.witness(evidence))
-  links = Links.new(times, orders)
-  levels = Level.all.filter(level => strongest.is_at_least(level))
-  for level in levels {
-    precedence = Precedence.new(times, orders, level)
-    for cycle in cycles.find(precedence, links, level) {
-      found.push(commits.witness(:cycle(cycle)))
-    }
-  }
+  links = Links.new(facts.times, facts.orders)
+  var found = facts.commits.anomalies(facts.bad_reads)
+  found.append(facts.commits.anomalies(cycles.find(links, strongest)))
 
   // The marks get a search of their own, so that they can't change what's found without them.
   if facts.marks is some(marks) {
-    trusted = judge_reads(history, facts, marks, edit found)
-    marked_links = Links.new(times, trusted, marks)
-    for level in levels {
-      precedence = Precedence.new(times, trusted, level, marks)
-      for cycle in cycles.find(precedence, marked_links, level, unmarked: links) {
-        found.push(commits.witness(:cycle(cycle)))
-      }
-    }
+    add_marked(edit found, history, facts, marks, links, strongest)
   }
 
-  found.sort_by(witness => (Int(witness.evidence.kind().level), witness.evidence.transactions()[0]))
-  found.map(witness => Anomaly { kind: witness.evidence.kind(), witness })
+  // The sort is stable, so anomalies that tie stay in the order that they were found.
+  found.sort_by(each => (Int(each.kind.level), listed_under(each.witness.evidence)))
+  found
 }
 
-// Holds each read to its transaction's mark. Returns the orders without the reads that are at
-// fault, whose witnesses go in `found`.
-fn judge_reads<K: Key + Copy + Owned>(
+// Adds what only the marks show. That's the reads that lack what their marks promise, and then the
+// cycles that the marks make with the other reads.
+fn add_marked<K: Key + Copy + Owned>(
+  edit found: List<Anomaly>,
   history: History<K>,
   facts: Facts,
   marks: Marks,
-  edit found: List<Witness>,
-) -> List<Order> {
-  Facts { keys, commits, orders, .. } = facts
-  var at_fault = losses.find(keys, commits, marks, edit found)
-  var faults = List<Evidence>()
-  for key, ops in keys {
-    at_fault.add_all(clients.find(history, ops, orders[key], marks, edit faults))
+  unmarked: Links,
+  strongest: Level,
+) {
+  var at_fault = losses.find(facts.keys, facts.commits, marks, edit found)
+  var evidence = List<Evidence>()
+  for key, ops in facts.keys {
+    at_fault.add_all(clients.find(history, ops, facts.orders[key], marks, edit evidence))
   }
 
-  for evidence in take faults { found.push(commits.witness(evidence)) }
-  orders.map(each => each.without(at_fault))
+  trusted = facts.orders.map(order => order.without(at_fault))
+  evidence.append(cycles.find(unmarked.with_marks(marks, trusted), strongest))
+  found.append(facts.commits.anomalies(evidence))
+}
+
+// The transaction that gives an anomaly its place in the report. A cycle begins at its lowest.
+fn listed_under(evidence: Evidence) -> Size {
+  match evidence {
+    :bad_read(read, _) | :disagreement(read, _, _, _) => read.transaction
+    :missed_commit(read, _) | :went_back(read, _, _) => read.transaction
+    :lost(_, append, _) => append.transaction
+    :cycle(steps) => steps[0].source()
+  }
 }

@@ -153,12 +153,20 @@ test "a cycle has no transaction twice, and none that it could do without" (seed
   }
 }
 
+// A cycle's lowest transaction, the one that lost an append, or else the one whose read is blamed.
+fn first_accused(found: Anomaly) -> Size {
+  match found.witness.evidence {
+    :cycle(steps) => steps.map(step => step.target()).min() else panic("a cycle isn't empty")
+    :lost(_, append, _) => append.transaction
+    :bad_read(read, _) | :disagreement(read, _, _, _) => read.transaction
+    :missed_commit(read, _) | :went_back(read, _, _) => read.transaction
+  }
+}
+
 test "a level's report is the start of the strongest level's, and both are in order" (seed: u64) {
   for history in samples(seed) {
     all = find_anomalies(history, :strict_serializable)
-    expect all
-      .map(found => (Int(found.kind.level), found.witness.evidence.transactions()[0]))
-      .is_sorted()
+    expect all.map(found => (Int(found.kind.level), first_accused(found))).is_sorted()
     for level in Level.all {
       expect find_anomalies(history, level)
         == all.filter(found => level.is_at_least(found.kind.level))
