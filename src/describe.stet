@@ -1,6 +1,6 @@
 // Puts a witness into words, quoting the history.
 
-import ./anomaly { Anomaly, Dependency, Flaw, Sighting, Witness }
+import ./anomaly { Anomaly, Dependency, Evidence, Flaw, Sighting, Witness }
 import ./history { History, OpId, Settlement, Span }
 import ./verify { append_seen, verify }
 
@@ -66,18 +66,23 @@ fn add_chains<K: Key + Copy + Owned + Shown>(
   history: History<K>,
   witness: Witness,
 ) {
-  for sighting in all_sightings(history, witness) {
-    reason = reason_text(history, :saw(sighting.read, sighting.append))
-    lines.push("T{sighting.append.transaction} timed out, but it committed: {reason}.")
+  if first_sighting(history, witness.evidence) is some(first) {
+    lines.push(sighting_text(history, first))
   }
+
+  for _, sighting in witness.sightings { lines.push(sighting_text(history, sighting)) }
 }
 
 // A loss has the first read of its chain in its evidence, which doesn't say what that read saw. A
 // caller may have made the witness, so only the history can tell.
-fn all_sightings<K: Key + Copy + Owned>(history: History<K>, witness: Witness) -> List<Sighting> {
-  :lost(_, lost, some(read)) = witness.evidence else return witness.sightings.values()
-  append = append_seen(history, read, lost) else panic("a verified loss was seen")
-  [Sighting { read, append }] + witness.sightings.values()
+fn first_sighting<K: Key + Copy + Owned>(history: History<K>, evidence: Evidence) -> Sighting? {
+  :lost(_, lost, some(read)) = evidence else return none
+  Sighting { read, append: append_seen(history, read, lost) else panic("a verified loss was seen") }
+}
+
+fn sighting_text<K: Key + Copy + Owned + Shown>(history: History<K>, sighting: Sighting) -> Text {
+  Sighting { read, append } = sighting
+  "T{append.transaction} timed out, but it committed: {reason_text(history, :saw(read, append))}."
 }
 
 fn add_settlements<K: Key + Copy + Owned>(
