@@ -1,8 +1,8 @@
-import random { Rng }
-import ./src/model {
-  Lists, applied, can_explain, list_in, random_history, recorded, settled_at_random,
-  with_replies_lost,
-}
+import random
+import ./src/drawn/serial { serial_history }
+import ./src/drawn/short { short_history }
+import ./src/drawn/variations { settled_at_random, with_replies_lost }
+import ./src/model { can_explain }
 import ./src/notation { history_of, op, report_of }
 
 // The names of what's found at the strongest level.
@@ -110,7 +110,7 @@ test "the model holds a store to a settlement, which says nothing of when a comm
 test "no execution at an anomaly's level explains its history" (seed: u64) {
   var rng = random.new(seed)
   for round in 0..40 {
-    history = random_history(edit rng, round % 2 == 0)
+    history = short_history(edit rng, round % 2 == 0)
     for found in check(history, :strict_serializable) {
       expect not can_explain(history, found.kind.level)
     }
@@ -172,7 +172,7 @@ test "once every list has been read at the end, nothing that the model rejects i
 ) {
   var rng = random.new(seed)
   for _ in 0..40 {
-    history = random_history(edit rng, true)
+    history = short_history(edit rng, true)
     for level in Level.all {
       expect check(history, level).is_empty() == can_explain(history, level)
     }
@@ -285,7 +285,7 @@ test "a marked history is only accused if the model rejects it, and always if it
   var rng = random.new(seed)
   for round in 0..40 {
     ends_with_reads = round % 2 == 0
-    history = random_history(edit rng, ends_with_reads, has_marks: true)
+    history = short_history(edit rng, ends_with_reads, has_marks: true)
     for level in Level.all {
       is_clean = check(history, level).is_empty()
       if ends_with_reads or not is_clean { expect is_clean == can_explain(history, level) }
@@ -316,7 +316,7 @@ test "so is a settled one, if the appends that are settled as committed were rea
   var rng = random.new(seed)
   for round in 0..40 {
     ends_with_reads = round % 2 == 0
-    history = settled_at_random(edit rng, random_history(edit rng, ends_with_reads, round >= 20))
+    history = settled_at_random(edit rng, short_history(edit rng, ends_with_reads, round >= 20))
     is_all_read = ends_with_reads and not has_unread_settled_append(history)
     for level in Level.all {
       is_clean = check(history, level).is_empty()
@@ -328,68 +328,11 @@ test "so is a settled one, if the appends that are settled as committed were rea
 test "one with most of its replies lost is only accused if the model rejects it" (seed: u64) {
   var rng = random.new(seed)
   for round in 0..20 {
-    history = with_replies_lost(edit rng, random_history(edit rng, round % 2 == 0, round >= 10))
+    history = with_replies_lost(edit rng, short_history(edit rng, round % 2 == 0, round >= 10))
     for found in check(history, :strict_serializable) {
       expect not can_explain(history, found.kind.level)
     }
   }
-}
-
-// Runs a transaction by itself, and fills in its reads.
-fn run_alone(edit state: Lists, take transaction: Transaction<Text>) -> Transaction<Text> {
-  for edit step in transaction.ops {
-    if copy step is :read(key, _) { step = :read(key, list_in(state, key)) }
-    state = applied(state, [step])
-  }
-
-  transaction
-}
-
-// Three clients take turns, and then come the final reads. A transaction that timed out commits at
-// any later time, or never. `settle_rate` is how many of those are settled, each as it really
-// ended.
-fn serial_history(edit rng: Rng, settle_rate: F64) -> History<Text> {
-  var state = Lists(), all = List<Transaction<Text>>(), in_doubt = List<Transaction<Text>>()
-  for now in 0..30 {
-    is_final = now >= 24
-    ops = List.filled_by(rng.between(1, 3), step => {
-      key = "k{rng.below(3)}"
-      if is_final or rng.chance(0.5) {
-        Op<Text>.read(key, [])
-      } else {
-        Op<Text>.append(key, 10 * now + step)
-      }
-    })
-
-    transaction = Transaction {
-      ops,
-      outcome: [Outcome.committed, :committed, :aborted, :timed_out][rng.below(4)],
-      span: Span { started: now, finished: now },
-      mark: if is_final { Mark.final } else { Mark.turn(rng.below(3), now) },
-    }
-
-    match transaction.outcome {
-      :committed => all.push(run_alone(edit state, transaction))
-      :aborted => all.push(transaction)
-      :timed_out => in_doubt.push(transaction)
-    }
-
-    if not in_doubt.is_empty() and rng.chance(0.2) {
-      all.push(run_alone(edit state, in_doubt.swap_remove(rng.below(in_doubt.size))))
-    }
-  }
-
-  var ends =
-    all.map(each => (each, Settlement.committed)) + in_doubt.map(each => (each, Settlement.aborted))
-  rng.shuffle(edit ends)
-  var history = recorded(ends.map(end => end.0))
-  for number, (transaction, settlement) in ends {
-    if transaction.outcome is :timed_out and rng.chance(settle_rate) {
-      history.settle(number, settlement) catch e { panic("{e}") }
-    }
-  }
-
-  history
 }
 
 test "a serial history that respects its marks is clean, however late its timeouts commit" (

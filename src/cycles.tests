@@ -1,9 +1,9 @@
 import random
+import ./drawn/wiring { Edge, Wire, random_tangle, ring_of, wired }
 import ./facts { facts_in }
 import ./history { History }
 import ./notation { history_of }
 import ./search { find_anomalies }
-import ./wiring { Edge, Wire, random_tangle, ring_of, wired }
 
 // A history whose cycles are all forbidden at this level, and at no weaker one.
 fn history_with(count: Size, edges: [Edge], level: Level) -> History<Text> {

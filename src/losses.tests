@@ -1,8 +1,10 @@
-import random { Rng }
+import random
 import ../isolation { check }
 import ./anomaly { Evidence, Level }
-import ./history { Mark, Op, Outcome, Transaction }
-import ./model { Lists, applied, before_finals_in, list_in, recorded }
+import ./drawn/parts { recorded }
+import ./drawn/serial { run_in_turn }
+import ./history { Mark, Transaction }
+import ./model { Lists, before_finals_in }
 import ./notation { op, report_of }
 
 test "a transaction is named once, however much it lost and however many final reads show it" {
@@ -80,25 +82,6 @@ test "a final read that aborts or times out checks nothing, and one that's run a
   (text, level) = ("x+1; x= final aborted; x= final timed_out", each(Level.all))
   expect report_of(text, level).is_empty()
   expect report_of("{text}; x= final", level) == [Evidence.lost(op(3), op(0), none)]
-}
-
-// Every transaction takes effect, one at a time, though many replies are lost.
-fn run_in_turn(edit rng: Rng, edit state: Lists) -> List<Transaction<Text>> {
-  List.filled_by(rng.between(2, 8), number => {
-    ops = List.filled_by(rng.between(1, 4), step => {
-      key = "k{rng.below(5)}"
-      next: Op<Text> = if rng.chance(0.4) {
-        :read(key, list_in(state, key))
-      } else {
-        :append(key, 10 * number + step)
-      }
-
-      state = applied(state, [next])
-      next
-    })
-
-    Transaction { ops, outcome: if rng.chance(0.6) { Outcome.timed_out } else { :committed } }
-  })
 }
 
 test "a crash that loses any of a commit that was acknowledged or seen is named, at every level" (

@@ -1,10 +1,12 @@
 // A slow, plain statement of the levels. It tries every commit order of a small history, and calls
 // nothing of the checker's.
 import graph
-import random { Rng }
+import random
 import ./anomaly { Level }
+import ./drawn/short { short_history }
+import ./drawn/variations { settled_at_random }
 import ./execution { Execution }
-import ./history { History, Mark, Op, OpId, Outcome, Settlement, Span, Transaction }
+import ./history { History, Mark, Op, OpId, Transaction }
 
 pub type Lists = Map<Text, List<Int>>
 
@@ -146,133 +148,12 @@ pub fn applied(state: Lists, ops: [Op<Text>]) -> Lists {
   next
 }
 
-// A small history from a store that's wrong now and then, in any way. With `ends_with_reads`, one
-// more transaction reads every key's final list.
-pub fn random_history(
-  edit rng: Rng,
-  ends_with_reads: Bool,
-  has_marks: Bool = false,
-) -> History<Text> {
-  keys = (List<Text>.filled_by(3, at => "xyz"[at..=at]))[..rng.between(1, 3)]
-  var all = List.filled_by(rng.between(2, 5), number => random_transaction(edit rng, keys, number))
-  var states = [Lists()] + List<Lists>()
-  for transaction in all {
-    takes_effect = match transaction.outcome {
-      :committed => rng.chance(0.98)
-      :aborted => rng.chance(0.1)
-      :timed_out => rng.chance(0.6)
-    }
-
-    states.push(
-      applied(states[states.size - 1], if takes_effect { transaction.ops[..] } else { [] })
-    )
-  }
-
-  for number, edit transaction in all { fill_reads(edit rng, edit transaction, states, number) }
-  if ends_with_reads {
-    ops = keys.map(key => Op<Text>.read(key, list_in(states[states.size - 1], key)))
-    all.push(Transaction { ops, outcome: :committed })
-  }
-
-  if has_marks { add_marks(edit rng, edit all, clients: 2, disorder: 0.15) }
-  rng.shuffle(edit all)
-  recorded(all)
-}
-
-pub fn recorded(all: [Transaction<Text>]) -> History<Text> {
-  var history = History<Text>.new()
-  for transaction in all {
-    history.add(transaction) catch e { panic("{e}") }
-  }
-
-  history
-}
-
-// Settles most of the transactions that timed out, with no regard to how they really ended.
-pub fn settled_at_random(edit rng: Rng, take history: History<Text>) -> History<Text> {
-  for number in 0..history.transactions.size {
-    if history.outcome(number) != :timed_out or rng.chance(0.25) { continue }
-    settlement: Settlement = if rng.chance(0.7) { :committed } else { :aborted }
-    history.settle(number, settlement) catch e { panic("{e}") }
-  }
-
-  history
-}
-
-// Loses most of the replies that said that a transaction committed, which makes chains of reads
-// through timed-out transactions.
-pub fn with_replies_lost(edit rng: Rng, history: History<Text>) -> History<Text> {
-  var all = copy history.transactions
-  for edit transaction in all {
-    if transaction.outcome is :committed and rng.chance(0.75) { transaction.outcome = :timed_out }
-  }
-
-  recorded(all)
-}
-
-// Marks most of some transactions, which are in the order that they ran. Only some of the last five
-// can be final. `disorder` is how often a turn is out of place.
-pub fn add_marks(edit rng: Rng, edit all: [Transaction<Text>], clients: Size, disorder: F64) {
-  count = all.size
-  for number, edit transaction in all {
-    if number >= count - 5 and transaction.ops.all(op => op is :read(_, _)) and rng.chance(0.5) {
-      transaction.mark = Mark.final
-    } else if rng.chance(0.8) {
-      place = number + if rng.chance(disorder) { rng.between(-4, 4) } else { 0 }
-      transaction.mark = Mark.turn(rng.below(clients), place * count + number)
-    }
-  }
-}
-
-fn random_transaction(edit rng: Rng, keys: [Text], number: Int) -> Transaction<Text> {
-  ops = List.filled_by(rng.between(1, 4), step => {
-    key = keys[rng.below(keys.size)]
-    if rng.chance(0.55) { Op<Text>.read(key, []) } else { Op<Text>.append(key, 10 * number + step) }
-  })
-
-  outcome: Outcome = match rng.below(8) {
-    0 => :aborted
-    1 | 2 => :timed_out
-    else => :committed
-  }
-
-  started = number + rng.below(4)
-  span: Span? = if rng.chance(0.9) {
-    Span { started, finished: started + rng.below(3) }
-  } else {
-    none
-  }
-
-  Transaction { ops, outcome, span }
-}
-
-// Most reads come from one past state, and some from any state at all.
-fn fill_reads(edit rng: Rng, edit transaction: Transaction<Text>, states: [Lists], number: Int) {
-  snapshot = if rng.chance(0.4) { number } else { rng.below(number + 1) }
-  for step in 0..transaction.ops.size {
-    :read(key, _) = copy transaction.ops[step] else continue
-    state = states[if rng.chance(0.9) { snapshot } else { rng.below(states.size) }]
-    var list = list_in(applied(state, transaction.ops[..step]), key)
-    if not list.is_empty() and rng.chance(0.04) { damage(edit rng, edit list) }
-    transaction.ops[step] = :read(key, list)
-  }
-}
-
-pub fn damage(edit rng: Rng, edit list: List<Int>) {
-  at = rng.below(list.size)
-  match rng.below(4) {
-    0 => _ = list.remove(at)
-    1 => list.insert(at, 10 * rng.below(5) + rng.below(4))
-    else => list.swap(at, rng.below(list.size))
-  }
-}
-
 // This also feeds find_execution's claim, which is only tried on the calls that this file's tests
 // make.
 test "each level allows all that a stronger one does" (seed: u64) {
   var rng = random.new(seed)
   for round in 0..20 {
-    history = random_history(edit rng, round % 2 == 0, has_marks: round >= 10)
+    history = short_history(edit rng, round % 2 == 0, has_marks: round >= 10)
     allowed = Level.all.map(level => can_explain(history, level))
     expect allowed.reversed().is_sorted()
   }
@@ -281,7 +162,7 @@ test "each level allows all that a stronger one does" (seed: u64) {
 test "settling explains nothing that couldn't be explained before" (seed: u64) {
   var rng = random.new(seed)
   for round in 0..10 {
-    history = random_history(edit rng, round % 2 == 0, has_marks: round >= 5)
+    history = short_history(edit rng, round % 2 == 0, has_marks: round >= 5)
     settled = settled_at_random(edit rng, history)
     expect Level.all.all(level => can_explain(history, level) or not can_explain(settled, level))
   }

@@ -1,8 +1,8 @@
 import random
+import ./drawn/long { long_history }
+import ./drawn/short { short_history }
 import ./facts { facts_in }
-import ./faulty_store { long_history }
 import ./history { History }
-import ./model { random_history }
 import ./notation { history_of }
 import ./reference { reference_for }
 
@@ -32,7 +32,7 @@ test "the graph has a path wherever one with an edge for every dependency does, 
   is_long: Bool,
 ) {
   var rng = random.new(seed)
-  history = if is_long { long_history(edit rng, 100) } else { random_history(edit rng, false) }
+  history = if is_long { long_history(edit rng, 100) } else { short_history(edit rng, false) }
   reference = reference_for(history)
   for level in Level.all {
     (built, full) = (precedence_in(history, level).graph, reference.graph_at(level))
@@ -48,7 +48,7 @@ test "so it does with marks, when no read is at fault" (seed: u64, is_long: Bool
     history = if is_long {
       long_history(edit rng, 50, has_marks: true)
     } else {
-      random_history(edit rng, false, has_marks: true)
+      short_history(edit rng, false, has_marks: true)
     }
 
     reference = reference_for(history, uses_marks: true)

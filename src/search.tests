@@ -1,58 +1,12 @@
 // Compares all that the search reports with src/reference.tests, on short histories and long ones.
-import random { Rng }
+import random
 import ../isolation { check, describe, verify }
 import ./anomaly { Dependency, Kind }
-import ./faulty_store { long_history }
+import ./drawn/long { long_history }
+import ./drawn/samples { marked_samples, samples }
+import ./drawn/variations { settled_like, with_repeats }
 import ./history { OpId, Transaction }
-import ./model { add_marks, random_history, recorded, settled_at_random, with_replies_lost }
 import ./reference { Bond, reference_for }
-import ./wiring { tangled_history }
-
-// The short ones are crowded, so they have the odd cases.
-fn samples(seed: u64) -> List<History<Text>> {
-  var rng = random.new(seed)
-  short = List.filled_by(10, round => random_history(edit rng, round % 2 == 0))
-  tangled = List.filled_by(5, _ => tangled_history(edit rng))
-  plain = short + [long_history(edit rng, 120)]
-  tangled + also_settled(edit rng, plain) + mostly_timed_out(edit rng, tangled + plain)
-}
-
-fn also_settled(edit rng: Rng, histories: List<History<Text>>) -> List<History<Text>> {
-  histories + histories.map(history => settled_at_random(edit rng, history))
-}
-
-fn mostly_timed_out(edit rng: Rng, histories: [History<Text>]) -> List<History<Text>> {
-  histories.map(history => {
-    doubtful = with_replies_lost(edit rng, history)
-    if rng.chance(0.25) { settled_at_random(edit rng, doubtful) } else { doubtful }
-  })
-}
-
-// Other transactions in place of a history's, each settled as the one with its number was, if it
-// timed out.
-fn settled_like(history: History<Text>, all: [Transaction<Text>]) -> History<Text> {
-  var other = recorded(all)
-  for number, transaction in all {
-    if transaction.outcome is :timed_out and history.settlement(number) is some(settlement) {
-      other.settle(number, settlement) catch e { panic("{e}") }
-    }
-  }
-
-  other
-}
-
-fn marked_samples(seed: u64) -> List<History<Text>> {
-  var rng = random.new(seed)
-  short = List.filled_by(15, round => random_history(edit rng, round % 2 == 0, has_marks: true))
-  tangled = List.filled_by(5, _ => {
-    var all = copy tangled_history(edit rng).transactions
-    add_marks(edit rng, edit all, clients: 3, disorder: 0.1)
-    recorded(all)
-  })
-
-  plain = short + [long_history(edit rng, 80, has_marks: true)]
-  tangled + also_settled(edit rng, plain) + mostly_timed_out(edit rng, tangled + plain)
-}
 
 fn in_order(reads: [OpId]) -> List<OpId> { reads.sorted_by(read => (read.transaction, read.step)) }
 
@@ -295,25 +249,6 @@ test "a description says how a transaction was settled exactly if its other line
       })
     }
   }
-}
-
-// Some reads get many more copies of their values, in any place.
-fn with_repeats(edit rng: Rng, history: History<Text>) -> History<Text> {
-  var all = copy history.transactions
-  for edit transaction in all {
-    for edit op in transaction.ops {
-      :read(key, list) = copy op else continue
-      if list.is_empty() or rng.chance(0.7) { continue }
-      var longer = copy list
-      for _ in 0..rng.between(1, 40) {
-        longer.insert(rng.below(longer.size + 1), list[rng.below(list.size)])
-      }
-
-      op = :read(key, longer)
-    }
-  }
-
-  settled_like(history, all)
 }
 
 test "no description quotes more than eight values of a list, whatever it repeats" (seed: u64) {

@@ -1,7 +1,7 @@
 // Makes histories from graphs, to get shapes of cycle that a faulty store seldom gives.
 import random { Rng }
-import ./history { History }
-import ./notation { history_of }
+import ../history { History }
+import ../notation { history_of }
 
 // What the source and the target each do to a key, to make one kind of dependency.
 pub table Wire    | source: Str | target: Str {

@@ -1,8 +1,9 @@
 // Makes histories of a realistic length. Their faults are rare and local, so that most of a history
 // is sound, and a missed anomaly isn't hidden inside one great tangle.
 import random { Rng }
-import ./history { History, Op, Outcome, Span, Transaction }
-import ./model { Lists, add_marks, applied, damage, list_in }
+import ../history { History, Op, Outcome, Span, Transaction }
+import ../model { Lists, applied, list_in }
+import ./parts { add_marks, damage }
 
 // How often each thing goes wrong.
 data Faults { stale: F64, torn: F64, damaged: F64, late_append: F64, wrong_clock: F64 }

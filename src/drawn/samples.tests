@@ -1,0 +1,40 @@
+// Mixes all the kinds of history that have faults, for comparing the search with the reference.
+import random { Rng }
+import ../history { History }
+import ./long { long_history }
+import ./parts { add_marks, recorded }
+import ./short { short_history }
+import ./variations { settled_at_random, with_replies_lost }
+import ./wiring { tangled_history }
+
+pub fn samples(seed: u64) -> List<History<Text>> {
+  var rng = random.new(seed)
+  short = List.filled_by(10, round => short_history(edit rng, round % 2 == 0))
+  tangled = List.filled_by(5, _ => tangled_history(edit rng))
+  plain = short + [long_history(edit rng, 120)]
+  tangled + also_settled(edit rng, plain) + mostly_timed_out(edit rng, tangled + plain)
+}
+
+pub fn marked_samples(seed: u64) -> List<History<Text>> {
+  var rng = random.new(seed)
+  short = List.filled_by(15, round => short_history(edit rng, round % 2 == 0, has_marks: true))
+  tangled = List.filled_by(5, _ => {
+    var all = copy tangled_history(edit rng).transactions
+    add_marks(edit rng, edit all, clients: 3, disorder: 0.1)
+    recorded(all)
+  })
+
+  plain = short + [long_history(edit rng, 80, has_marks: true)]
+  tangled + also_settled(edit rng, plain) + mostly_timed_out(edit rng, tangled + plain)
+}
+
+fn also_settled(edit rng: Rng, histories: List<History<Text>>) -> List<History<Text>> {
+  histories + histories.map(history => settled_at_random(edit rng, history))
+}
+
+fn mostly_timed_out(edit rng: Rng, histories: [History<Text>]) -> List<History<Text>> {
+  histories.map(history => {
+    doubtful = with_replies_lost(edit rng, history)
+    if rng.chance(0.25) { settled_at_random(edit rng, doubtful) } else { doubtful }
+  })
+}
