@@ -1,9 +1,11 @@
 // Makes histories of a realistic length. Their faults are rare and local, so that most of a history
 // is sound, and a missed anomaly isn't hidden inside one great tangle.
 import random { Rng }
-import ../history { History, Op, Outcome, Span, Transaction }
-import ../model { Lists, applied, list_in }
-import ./parts { add_marks, damage }
+import ../history { History, Op, Span, Transaction }
+import ../model { Lists, applied }
+import ./parts { Mix, add_marks, fill_reads, keys_from, random_transaction, recorded }
+
+const mix = Mix { max_steps: 5, read_chance: 0.55, aborted: 1, timed_out: 2, committed: 9 }
 
 // How often each thing goes wrong.
 data Faults { stale: F64, torn: F64, damaged: F64, late_append: F64, wrong_clock: F64 }
@@ -20,12 +22,14 @@ pub fn long_history(edit rng: Rng, size: Size, has_marks: Bool = false) -> Histo
 
   transactions_per_key = [2, 8, size][rng.below(3)]
   var all = List.filled_by(size, number => {
-    random_transaction(edit rng, faults, number, number / transactions_per_key)
+    keys = keys_from(number / transactions_per_key, 4)
+    transaction = random_transaction(edit rng, mix, keys, number)
+    Transaction { ..transaction, span: clocked_span(edit rng, faults, number) }
   })
 
   states = commit_in_turn(edit rng, faults, all)
   for number, edit transaction in all {
-    fill_reads(edit rng, faults, edit transaction, states, number)
+    read_near(edit rng, faults, edit transaction, states, number)
   }
 
   if has_marks {
@@ -35,45 +39,24 @@ pub fn long_history(edit rng: Rng, size: Size, has_marks: Bool = false) -> Histo
   }
 
   rng.shuffle(edit all)
-  var history = History<Text>.new()
-  for transaction in all {
-    history.add(transaction) catch e { panic("{e}") }
-  }
-
-  history
+  recorded(all)
 }
 
 fn last_reads(edit rng: Rng, faults: Faults, states: [Lists]) -> Transaction<Text> {
   keys = states[states.size - 1].keys().last_items(6).filter(_ => rng.chance(0.5))
   ops = keys.map(key => Op<Text>.read(key, []))
   var transaction = Transaction { ops, outcome: :committed }
-  fill_reads(edit rng, faults, edit transaction, states, states.size - 1)
+  read_near(edit rng, faults, edit transaction, states, states.size - 1)
   transaction
 }
 
 fn rate(edit rng: Rng) -> F64 { [0.0, 0.0, 0.04, 0.2][rng.below(4)] }
 
 // Transaction n commits at the time 10n, and its span has that time unless its clock is wrong.
-fn random_transaction(
-  edit rng: Rng,
-  faults: Faults,
-  number: Int,
-  first_key: Int,
-) -> Transaction<Text> {
-  ops = List.filled_by(rng.between(1, 5), step => {
-    key = "k{first_key + rng.below(4)}"
-    if rng.chance(0.55) { Op<Text>.read(key, []) } else { Op<Text>.append(key, 10 * number + step) }
-  })
-
-  outcome: Outcome = match rng.below(12) {
-    0 => :aborted
-    1 | 2 => :timed_out
-    else => :committed
-  }
-
+fn clocked_span(edit rng: Rng, faults: Faults, number: Int) -> Span? {
   now = 10 * (number + if rng.chance(faults.wrong_clock) { rng.between(-8, 8) } else { 0 })
   span = Span { started: now - 5 * rng.below(4), finished: now + 5 * rng.below(4) }
-  Transaction { ops, outcome, span: if rng.chance(0.9) { span } else { none } }
+  if rng.chance(0.9) { span } else { none }
 }
 
 // Returns the store's lists at first, and after each transaction.
@@ -96,7 +79,7 @@ fn commit_in_turn(edit rng: Rng, faults: Faults, all: [Transaction<Text>]) -> Li
 }
 
 // A stale transaction reads one earlier state, and a torn read comes from any state nearby.
-fn fill_reads(
+fn read_near(
   edit rng: Rng,
   faults: Faults,
   edit transaction: Transaction<Text>,
@@ -104,11 +87,8 @@ fn fill_reads(
   number: Int,
 ) {
   snapshot = number - if rng.chance(faults.stale) { rng.between(1, 6) } else { 0 }
-  for step in 0..transaction.ops.size {
-    :read(key, _) = copy transaction.ops[step] else continue
-    at = if rng.chance(faults.torn) { number + rng.between(-4, 4) } else { snapshot }
-    var list = list_in(applied(states[at.clamp(0, states.size - 1)], transaction.ops[..step]), key)
-    if not list.is_empty() and rng.chance(faults.damaged) { damage(edit rng, edit list) }
-    transaction.ops[step] = :read(key, list)
-  }
+  fill_reads(edit rng, edit transaction, states, faults.damaged, (edit dice) => {
+    at = if dice.chance(faults.torn) { number + dice.between(-4, 4) } else { snapshot }
+    at.clamp(0, states.size - 1)
+  })
 }

@@ -1,8 +1,8 @@
 // Makes histories of a sound store, which runs one transaction at a time.
 import random { Rng }
-import ../history { History, Mark, Op, Outcome, Settlement, Span, Transaction }
+import ../history { History, Mark, Settlement, Span, Transaction }
 import ../model { Lists, applied, list_in }
-import ./parts { recorded }
+import ./parts { Mix, keys_from, random_transaction, recorded }
 
 // Runs a transaction by itself, and fills in its reads.
 fn run_alone(edit state: Lists, take transaction: Transaction<Text>) -> Transaction<Text> {
@@ -21,18 +21,10 @@ pub fn serial_history(edit rng: Rng, settle_rate: F64) -> History<Text> {
   var state = Lists(), all = List<Transaction<Text>>(), in_doubt = List<Transaction<Text>>()
   for now in 0..30 {
     is_final = now >= 24
-    ops = List.filled_by(rng.between(1, 3), step => {
-      key = "k{rng.below(3)}"
-      if is_final or rng.chance(0.5) {
-        Op<Text>.read(key, [])
-      } else {
-        Op<Text>.append(key, 10 * now + step)
-      }
-    })
-
+    read_chance = if is_final { 1.0 } else { 0.5 }
+    mix = Mix { max_steps: 3, read_chance, aborted: 1, timed_out: 1, committed: 2 }
     transaction = Transaction {
-      ops,
-      outcome: [Outcome.committed, :committed, :aborted, :timed_out][rng.below(4)],
+      ..random_transaction(edit rng, mix, keys_from(0, 3), now),
       span: Span { started: now, finished: now },
       mark: if is_final { Mark.final } else { Mark.turn(rng.below(3), now) },
     }
@@ -63,19 +55,8 @@ pub fn serial_history(edit rng: Rng, settle_rate: F64) -> History<Text> {
 
 // Every transaction takes effect, one at a time, though many replies are lost.
 pub fn run_in_turn(edit rng: Rng, edit state: Lists) -> List<Transaction<Text>> {
+  mix = Mix { max_steps: 4, read_chance: 0.4, aborted: 0, timed_out: 3, committed: 2 }
   List.filled_by(rng.between(2, 8), number => {
-    ops = List.filled_by(rng.between(1, 4), step => {
-      key = "k{rng.below(5)}"
-      next: Op<Text> = if rng.chance(0.4) {
-        :read(key, list_in(state, key))
-      } else {
-        :append(key, 10 * number + step)
-      }
-
-      state = applied(state, [next])
-      next
-    })
-
-    Transaction { ops, outcome: if rng.chance(0.6) { Outcome.timed_out } else { :committed } }
+    run_alone(edit state, random_transaction(edit rng, mix, keys_from(0, 5), number))
   })
 }
