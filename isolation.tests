@@ -3,12 +3,7 @@ import ./src/drawn/serial { serial_history }
 import ./src/drawn/short { short_history }
 import ./src/drawn/variations { settled_at_random, with_replies_lost }
 import ./src/model { can_explain }
-import ./src/notation { history_of, op, report_of }
-
-// The names of what's found at the strongest level.
-fn found_in(text: Str) -> Text {
-  check(history_of(text), :strict_serializable).map(found => found.kind.name).join(" ")
-}
+import ./src/notation { found_in, history_of, op, report_of }
 
 test "a read that's impossible by itself is named" {
   expect found_in("x=1; y+1") == "garbage_read"

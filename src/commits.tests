@@ -2,14 +2,12 @@
 import ../isolation { check, verify }
 import ./anomaly { Level }
 import ./history { Settlement }
-import ./notation { history_of, op, report_of, transaction_of }
+import ./notation { found_in, history_of, names_at, op, report_of, transaction_of }
 
 // The names of what's found at each level, from the weakest up.
 fn by_level(history: History<Text>) -> List<Text> {
-  Level.all.map(level => check(history, level).map(found => found.kind.name).join(" "))
+  Level.all.map(level => names_at(history, level))
 }
-
-fn found_in(text: Str) -> Text { by_level(history_of(text))[Int(Level.strict_serializable)] }
 
 const clean: List<Text> = ["", "", "", ""]
 

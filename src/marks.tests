@@ -1,13 +1,6 @@
 // The cycles that need marks.
-import ../isolation { check }
 import ./anomaly { Level }
-import ./notation { history_of }
-
-fn found_at(text: Str, level: Level) -> Text {
-  check(history_of(text), level).map(found => found.kind.name).join(" ")
-}
-
-fn found_in(text: Str) -> Text { found_at(text, :strict_serializable) }
+import ./notation { found_in }
 
 fn unmarked(text: Str) -> Text {
   text.words().filter(word => not word.has('#') and word != "final").join(" ")
@@ -25,8 +18,8 @@ test "a cycle that needs the marks is reported from the weakest level that forbi
   )
 
   for level in Level.all {
-    expect found_at(text, level) == if level.is_at_least(weakest) { kind } else { "" }
-    expect found_at(unmarked(text), level) == ""
+    expect found_in(text, level) == if level.is_at_least(weakest) { kind } else { "" }
+    expect found_in(unmarked(text), level) == ""
   }
 }
 

@@ -26,6 +26,15 @@ pub fn report_of(text: Str, level: Level) -> List<Evidence> {
   check(history_of(text), level).map(found => found.witness.evidence)
 }
 
+// The names of what `check` reports, in its order.
+pub fn names_at(history: History<Text>, level: Level) -> Text {
+  check(history, level).map(found => found.kind.name).join(" ")
+}
+
+pub fn found_in(text: Str, level: Level = :strict_serializable) -> Text {
+  names_at(history_of(text), level)
+}
+
 pub fn transaction_of(text: Str) -> Transaction<Text> {
   var transaction = Transaction<Text> { ops: [], outcome: :committed }
   for word in text.words() {
