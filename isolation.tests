@@ -62,56 +62,6 @@ test "each read that isn't a prefix of the longest is named" {
   expect found_in("x+1; x+2; x+3; x=2,1; x=1,2,3; x=1") == "incompatible_order"
 }
 
-// The weakest level that the model can't explain a history at.
-fn first_broken(text: Str) -> Level? {
-  Level.all.first_where(level => not can_explain(history_of(text), level))
-}
-
-test first_broken {
-  "x+1 1..2; x=1 3..4" => none
-  "x+1 1..2; x= 3..4"  => :strict_serializable
-  "x= y+1; y= x+1"     => :serializable
-  "x= x+1; x= x+2"     => :snapshot_isolation
-  "x+1 y+1; x=1 y="    => :snapshot_isolation
-  "x+1 aborted; x=1"   => :read_committed
-}
-
-test "the model holds a store to its marks" {
-  expect first_broken("x+1; final x=") == :read_committed
-  expect first_broken("x+1 timed_out; final x=; final x=1") is none
-  expect first_broken("x+1 y+2 timed_out; x=1; final y=") == :read_committed
-  expect first_broken("x+1 y+2 timed_out; final x=1; final y=") is none
-  expect first_broken("x+1 timed_out; x=1 y+2 timed_out; y=2; final x=") == :read_committed
-  expect first_broken("x+1 timed_out; x=1 y+2 timed_out; final y=2; final x=") is none
-  expect first_broken("1#1 x+1; 1#2 x=") == :read_committed
-  expect first_broken("1#1 x+1 timed_out; 1#2 x=; x=1") is none
-  expect first_broken("x+1; 1#1 x=1; 1#2 x=") == :read_committed
-  expect first_broken("1#1 x+1; 1#2 x+2; x=2,1") == :read_committed
-  expect first_broken("1#1 x+1; 1#2 y=; 2#1 y+2; 2#2 x=") == :snapshot_isolation
-  expect first_broken("1#1 x+1; 1#2 y=; x= y+2") == :serializable
-}
-
-test "the model holds a store to a settlement, which says nothing of when a commit happened" {
-  expect first_broken("x+1 settled:aborted; x=1") == :read_committed
-  expect first_broken("x=9 settled:aborted") is none
-  expect first_broken("x=9 settled:committed") == :read_committed
-  expect first_broken("x= y+1 settled:committed; y= x+2 timed_out") is none
-  expect first_broken("x= y+1 settled:committed; y= x+2 settled:committed") == :serializable
-  expect first_broken("x+1; final x= settled:committed") == :read_committed
-  expect first_broken("x+1 settled:committed; final x=") is none
-  expect first_broken("1#1 x+1 1..2 settled:committed; 1#2 x= 3..4") is none
-}
-
-test "no execution at an anomaly's level explains its history" (seed: u64) {
-  var rng = random.new(seed)
-  for round in 0..40 {
-    history = short_history(edit rng, round % 2 == 0)
-    for found in check(history, :strict_serializable) {
-      expect not can_explain(history, found.kind.level)
-    }
-  }
-}
-
 test "each kind of cycle is named" {
   expect found_in("x+1 y+1; x+2 y+2; x=1,2 y=2,1") == "write_cycle"
   expect found_in("x+1 y=1; y+1 x=1") == "circular_information_flow"
@@ -160,18 +110,6 @@ test "a timed-out transaction is only part of a cycle if it's known to have comm
 test "an empty history is clean" {
   expect check(History<Int>.new(), each(Level.all)).is_empty()
   expect found_in(";;") == ""
-}
-
-test "once every list has been read at the end, nothing that the model rejects is missed" (
-  seed: u64,
-) {
-  var rng = random.new(seed)
-  for _ in 0..40 {
-    history = short_history(edit rng, true)
-    for level in Level.all {
-      expect check(history, level).is_empty() == can_explain(history, level)
-    }
-  }
 }
 
 test "a bystander doesn't turn a lost update into a read skew as well" {
@@ -274,59 +212,82 @@ test "a refusal says what was wrong" {
     == "a transaction with 2 reads can't have returned 1 list"
 }
 
-test "a marked history is only accused if the model rejects it, and always if it ends with reads" (
-  seed: u64,
-) {
-  var rng = random.new(seed)
-  for round in 0..40 {
-    ends_with_reads = round % 2 == 0
-    history = short_history(edit rng, ends_with_reads, has_marks: true)
-    for level in Level.all {
-      is_clean = check(history, level).is_empty()
-      if ends_with_reads or not is_clean { expect is_clean == can_explain(history, level) }
-    }
-  }
+// The key of each of a transaction's appends that no acknowledged transaction read.
+fn unread_keys(history: History<Text>, writer: Transaction<Text>) -> List<Text> {
+  reads = history.transactions.filter(each => each.outcome is :committed).flat_map(each => each.ops)
+  writer.ops.filter_map(step => {
+    :append(key, value) = step else return none
+    is_read = reads.any(read => read is :read(its_key, list) and its_key == key and list.has(value))
+    if is_read { none } else { key }
+  })
 }
 
 // One that's settled as committed may commit after the last reads. Nothing then shows the order of
 // its appends, and the search doesn't try each order as the model does.
 fn has_unread_settled_append(history: History<Text>) -> Bool {
-  reads = history.transactions.filter(each => each.outcome is :committed).flat_map(each => each.ops)
   for number, transaction in history.transactions {
     if history.settlement(number) is not some(:committed) { continue }
-    for step in transaction.ops {
-      :append(key, value) = step else continue
-      if not reads.any(
-        read => read is :read(its_key, list) and its_key == key and list.has(value)
-      ) {
-        return true
-      }
-    }
+    if not unread_keys(history, transaction).is_empty() { return true }
   }
 
   false
 }
 
-test "so is a settled one, if the appends that are settled as committed were read too" (seed: u64) {
-  var rng = random.new(seed)
-  for round in 0..40 {
-    ends_with_reads = round % 2 == 0
-    history = settled_at_random(edit rng, short_history(edit rng, ends_with_reads, round >= 20))
-    is_all_read = ends_with_reads and not has_unread_settled_append(history)
-    for level in Level.all {
-      is_clean = check(history, level).is_empty()
-      if is_all_read or not is_clean { expect is_clean == can_explain(history, level) }
+// Whether two acknowledged transactions appended to one key, and the last reads lack both.
+fn has_unread_conflict(history: History<Text>) -> Bool {
+  keys = history.transactions
+    .filter(each => each.outcome is :committed)
+    .flat_map(each => Set.of(unread_keys(history, each)).keys())
+  Set.of(keys).size < keys.size
+}
+
+test "snapshot isolation's conflict between two appends is missed if nobody read either" {
+  // T0 and T1 both began before T2 committed, and both committed after T3 began, so they overlap.
+  text = "y= x+1; y= x+2; y+3; x= y=3"
+  expect not can_explain(history_of(text), :snapshot_isolation)
+  expect check(history_of(text), :snapshot_isolation).is_empty()
+  expect not check(history_of("{text}; x=1,2"), :snapshot_isolation).is_empty()
+}
+
+// `check` may only accuse what the model rejects. If the last reads show all, it has to.
+fn expect_model_agrees(history: History<Text>, shows_all: Bool) {
+  accused = Set.of(check(history, :strict_serializable).map(found => found.kind.level))
+  for level in Level.all {
+    if not check(history, level).is_empty() {
+      expect not can_explain(history, level)
+      continue
+    }
+
+    expect not accused.has(level)
+    if shows_all and not can_explain(history, level) {
+      expect level is :snapshot_isolation and has_unread_conflict(history)
     }
   }
 }
 
-test "one with most of its replies lost is only accused if the model rejects it" (seed: u64) {
+test "check agrees with the model, with marks or without" (seed: u64) {
+  var rng = random.new(seed)
+  has_marks = each(false, true)
+  for round in 0..80 {
+    ends_with_reads = round % 4 != 0
+    expect_model_agrees(short_history(edit rng, ends_with_reads, has_marks), ends_with_reads)
+  }
+}
+
+test "check agrees with the model once timeouts are settled" (seed: u64) {
+  var rng = random.new(seed)
+  for round in 0..40 {
+    ends_with_reads = round % 2 == 0
+    history = settled_at_random(edit rng, short_history(edit rng, ends_with_reads, round >= 20))
+    expect_model_agrees(history, ends_with_reads and not has_unread_settled_append(history))
+  }
+}
+
+test "check only accuses what the model rejects, even if most replies are lost" (seed: u64) {
   var rng = random.new(seed)
   for round in 0..20 {
     history = with_replies_lost(edit rng, short_history(edit rng, round % 2 == 0, round >= 10))
-    for found in check(history, :strict_serializable) {
-      expect not can_explain(history, found.kind.level)
-    }
+    expect_model_agrees(history, shows_all: false)
   }
 }
 

@@ -7,6 +7,7 @@ import ./drawn/short { short_history }
 import ./drawn/variations { settled_at_random }
 import ./execution { Execution }
 import ./history { History, Mark, Op, OpId, Transaction }
+import ./notation { history_of }
 
 pub type Lists = Map<Text, List<Int>>
 
@@ -146,6 +147,46 @@ pub fn applied(state: Lists, ops: [Op<Text>]) -> Lists {
   }
 
   next
+}
+
+// The weakest level that the model can't explain a history at.
+fn first_broken(text: Str) -> Level? {
+  Level.all.first_where(level => not can_explain(history_of(text), level))
+}
+
+test first_broken {
+  "x+1 1..2; x=1 3..4" => none
+  "x+1 1..2; x= 3..4"  => :strict_serializable
+  "x= y+1; y= x+1"     => :serializable
+  "x= x+1; x= x+2"     => :snapshot_isolation
+  "x+1 y+1; x=1 y="    => :snapshot_isolation
+  "x+1 aborted; x=1"   => :read_committed
+}
+
+test "the model holds a store to its marks" {
+  expect first_broken("x+1; final x=") == :read_committed
+  expect first_broken("x+1 timed_out; final x=; final x=1") is none
+  expect first_broken("x+1 y+2 timed_out; x=1; final y=") == :read_committed
+  expect first_broken("x+1 y+2 timed_out; final x=1; final y=") is none
+  expect first_broken("x+1 timed_out; x=1 y+2 timed_out; y=2; final x=") == :read_committed
+  expect first_broken("x+1 timed_out; x=1 y+2 timed_out; final y=2; final x=") is none
+  expect first_broken("1#1 x+1; 1#2 x=") == :read_committed
+  expect first_broken("1#1 x+1 timed_out; 1#2 x=; x=1") is none
+  expect first_broken("x+1; 1#1 x=1; 1#2 x=") == :read_committed
+  expect first_broken("1#1 x+1; 1#2 x+2; x=2,1") == :read_committed
+  expect first_broken("1#1 x+1; 1#2 y=; 2#1 y+2; 2#2 x=") == :snapshot_isolation
+  expect first_broken("1#1 x+1; 1#2 y=; x= y+2") == :serializable
+}
+
+test "the model holds a store to a settlement, which says nothing of when a commit happened" {
+  expect first_broken("x+1 settled:aborted; x=1") == :read_committed
+  expect first_broken("x=9 settled:aborted") is none
+  expect first_broken("x=9 settled:committed") == :read_committed
+  expect first_broken("x= y+1 settled:committed; y= x+2 timed_out") is none
+  expect first_broken("x= y+1 settled:committed; y= x+2 settled:committed") == :serializable
+  expect first_broken("x+1; final x= settled:committed") == :read_committed
+  expect first_broken("x+1 settled:committed; final x=") is none
+  expect first_broken("1#1 x+1 1..2 settled:committed; 1#2 x= 3..4") is none
 }
 
 // This also feeds find_execution's claim, which is only tried on the calls that this file's tests
