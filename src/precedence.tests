@@ -32,26 +32,16 @@ test "the graph has a path wherever one with an edge for every dependency does, 
   is_long: Bool,
 ) {
   var rng = random.new(seed)
-  history = if is_long { long_history(edit rng, 100) } else { short_history(edit rng, false) }
-  reference = reference_for(history)
-  for level in Level.all {
-    (built, full) = (precedence_in(history, level).graph, reference.graph_at(level))
-    for node in 0..full.node_count {
-      expect built.reached([node])[..full.node_count] == full.reached([node])
-    }
-  }
-}
-
-test "so it does with marks, when no read is at fault" (seed: u64, is_long: Bool) {
-  var rng = random.new(seed)
+  has_marks = each(false, true)
   for _ in 0..if is_long { 2 } else { 20 } {
     history = if is_long {
-      long_history(edit rng, 50, has_marks: true)
+      long_history(edit rng, if has_marks { 50 } else { 100 }, has_marks)
     } else {
-      short_history(edit rng, false, has_marks: true)
+      short_history(edit rng, false, has_marks)
     }
 
-    reference = reference_for(history, uses_marks: true)
+    // The reference leaves out a read that lacks what its mark promises, and this graph doesn't.
+    reference = reference_for(history, has_marks)
     if reference.lost.size + reference.missing_commits.size + reference.going_back.size > 0 {
       continue
     }

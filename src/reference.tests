@@ -278,3 +278,7 @@ pub fn Reference.level_of(self, ring: [Size]) -> Level? {
 
   if bonds.has(:missed) or bonds.has(:overwrote) { :snapshot_isolation } else { :read_committed }
 }
+
+pub fn Reference.forbids(self, ring: [Size], level: Level) -> Bool {
+  @level_of(ring) is some(weakest) and level.is_at_least(weakest)
+}

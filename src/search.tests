@@ -3,7 +3,7 @@ import random
 import ../isolation { check, describe, verify }
 import ./anomaly { Dependency, Kind }
 import ./drawn/long { long_history }
-import ./drawn/samples { marked_samples, samples }
+import ./drawn/samples { samples }
 import ./drawn/variations { settled_like, with_repeats }
 import ./history { OpId, Transaction }
 import ./reference { Bond, reference_for }
@@ -23,7 +23,7 @@ test "the long histories have every kind of anomaly, and some have none" {
 }
 
 test "each read that's flawed, or disagrees with the longest, is reported once" (seed: u64) {
-  for history in samples(seed) {
+  for history in samples(seed, has_marks: false) {
     var flawed = List<OpId>(), disagreeing = List<OpId>()
     for found in find_anomalies(history, :read_committed) {
       match found.witness.evidence {
@@ -42,18 +42,31 @@ test "each read that's flawed, or disagrees with the longest, is reported once" 
 // A cycle that was reported, with the transactions that it passes.
 data Ring { kind: Kind, steps: List<Dependency>, transactions: List<Size> }
 
-fn reported_rings(history: History<Text>) -> List<Ring> {
+table needs_marks(kind: Kind) -> Bool {
+  :lost_append or :missed_own_commit or :non_monotonic_read => true
+  :causal_cycle or :stale_snapshot => true
+  :causal_write_skew or :causal_real_time_cycle => true
+  _                                => false
+}
+
+// If the history has marks, it's just the cycles that need them. The rest are as they'd be without
+// the marks, which another test checks.
+fn reported_rings(history: History<Text>, has_marks: Bool) -> List<Ring> {
   find_anomalies(history, :strict_serializable).filter_map(found => {
     :cycle(steps) = found.witness.evidence else return none
+    if has_marks and not needs_marks(found.kind) { return none }
     Ring { kind: found.kind, steps, transactions: steps.map(step => step.source()) }
   })
 }
 
 test "every tangle gives a witness, and at most one of each kind" (seed: u64) {
-  for history in samples(seed) {
-    (reference, rings) = (reference_for(history), reported_rings(history))
+  has_marks = each(false, true)
+  for history in samples(seed, has_marks) {
+    (reference, rings) = (reference_for(history, has_marks), reported_rings(history, has_marks))
+    unmarked = if has_marks { some(reference_for(history)) } else { none }
     var already_tangled = Set<Size>()
     for level in Level.all {
+      for tangle in unmarked?.tangles_at(level) else [] { already_tangled.add_all(tangle) }
       tangles = reference.tangles_at(level)
       for tangle in tangles {
         kinds = rings
@@ -61,7 +74,7 @@ test "every tangle gives a witness, and at most one of each kind" (seed: u64) {
           .map(ring => ring.kind)
         expect Set.of(kinds).size == kinds.size
 
-        // One that holds a weaker level's tangle may have only that one's witness.
+        // One that holds a weaker level's tangle, or an unmarked one, may have only its witness.
         expect not kinds.is_empty() or tangle.has_any(already_tangled)
       }
 
@@ -82,9 +95,10 @@ table bond_of(dependency: Dependency) -> Bond {
 test "each step of a cycle is the strongest there is, so the cycle has its gravest name" (
   seed: u64,
 ) {
-  for history in samples(seed) {
-    reference = reference_for(history)
-    for ring in reported_rings(history) {
+  has_marks = each(false, true)
+  for history in samples(seed, has_marks) {
+    reference = reference_for(history, has_marks)
+    for ring in reported_rings(history, has_marks) {
       expect reference.level_of(ring.transactions) == ring.kind.level
       for step in ring.steps {
         expect reference.bonds.get((step.source(), step.target())) == bond_of(step)
@@ -94,14 +108,14 @@ test "each step of a cycle is the strongest there is, so the cycle has its grave
 }
 
 test "a cycle has no transaction twice, and none that it could do without" (seed: u64) {
-  for history in samples(seed) {
-    reference = reference_for(history)
-    for ring in reported_rings(history) {
+  has_marks = each(false, true)
+  for history in samples(seed, has_marks) {
+    reference = reference_for(history, has_marks)
+    for ring in reported_rings(history, has_marks) {
       all = ring.transactions
       expect Set.of(all).size == all.size and all.min() == all[0]
       for at in 0..all.size {
-        shorter = reference.level_of(all[..at] + all[at + 1..])
-        expect shorter is not some(level) or not ring.kind.level.is_at_least(level)
+        expect not reference.forbids(all[..at] + all[at + 1..], ring.kind.level)
       }
     }
   }
@@ -118,25 +132,24 @@ fn first_accused(found: Anomaly) -> Size {
 }
 
 test "a level's report is the start of the strongest level's, and both are in order" (seed: u64) {
-  for history in samples(seed) {
-    all = find_anomalies(history, :strict_serializable)
+  for history in samples(seed, has_marks: each(false, true)) {
+    all = check(history, :strict_serializable)
     expect all.map(found => (Int(found.kind.level), first_accused(found))).is_sorted()
     for level in Level.all {
-      expect find_anomalies(history, level)
-        == all.filter(found => level.is_at_least(found.kind.level))
+      expect check(history, level) == all.filter(found => level.is_at_least(found.kind.level))
     }
   }
 }
 
 // `check` would panic if a witness didn't hold.
 test "every witness holds, and check returns them all" (seed: u64) {
-  for history in samples(seed) {
+  for history in samples(seed, has_marks: false) {
     expect check(history, :strict_serializable) == find_anomalies(history, :strict_serializable)
   }
 }
 
 test "a witness has no sighting that its evidence doesn't need" (seed: u64) {
-  for history in samples(seed) + marked_samples(seed) {
+  for history in samples(seed, has_marks: each(false, true)) {
     for found in find_anomalies(history, :strict_serializable) {
       for transaction, _ in found.witness.sightings {
         var broken = copy found
@@ -148,7 +161,7 @@ test "a witness has no sighting that its evidence doesn't need" (seed: u64) {
 }
 
 test "each loss is reported once, and so is each read that goes back on its client" (seed: u64) {
-  for history in marked_samples(seed) {
+  for history in samples(seed, has_marks: true) {
     reference = reference_for(history, uses_marks: true)
     for level in Level.all {
       var lost = List<Size>(), missing_commits = List<OpId>(), going_back = List<OpId>()
@@ -168,63 +181,26 @@ test "each loss is reported once, and so is each read that goes back on its clie
   }
 }
 
-fn needs_marks(kind: Kind) -> Bool { Int(kind) >= Int(Kind.lost_append) }
-
 test "marks add anomalies of their own kinds, and change no other" (seed: u64) {
-  for history in marked_samples(seed) {
+  for history in samples(seed, has_marks: true) {
     unmarked =
       settled_like(history, history.transactions.map(each => Transaction { ..each, mark: none }))
     all = check(history, :strict_serializable)
     expect all.filter(found => not needs_marks(found.kind)) == check(unmarked, :strict_serializable)
-    for level in Level.all {
-      expect check(history, level) == all.filter(found => level.is_at_least(found.kind.level))
-    }
   }
 }
 
-test "a cycle of a marked kind needs its marks, and has the strongest steps and no bystander" (
-  seed: u64,
-) {
-  for history in marked_samples(seed) {
-    (marked, unmarked) = (reference_for(history, uses_marks: true), reference_for(history))
-    for ring in reported_rings(history).filter(each => needs_marks(each.kind)) {
-      (all, level) = (ring.transactions, ring.kind.level)
-      expect marked.level_of(all) == level
-      expect unmarked.level_of(all) is not some(other) or not level.is_at_least(other)
-      for at, step in ring.steps {
-        expect marked.bonds.get((step.source(), step.target())) == bond_of(step)
-        expect marked.level_of(all[..at] + all[at + 1..]) is not some(other)
-          or not level.is_at_least(other)
-      }
-    }
-  }
-}
-
-test "every tangle that marks make gives a witness, and at most one of each kind" (seed: u64) {
-  for history in marked_samples(seed) {
-    (marked, unmarked) = (reference_for(history, uses_marks: true), reference_for(history))
-    rings = reported_rings(history).filter(ring => needs_marks(ring.kind))
-    var already_tangled = Set<Size>()
-    for level in Level.all {
-      for tangle in unmarked.tangles_at(level) { already_tangled.add_all(tangle) }
-      tangles = marked.tangles_at(level)
-      for tangle in tangles {
-        kinds = rings
-          .filter(ring => ring.kind.level == level and tangle.has_all(Set.of(ring.transactions)))
-          .map(ring => ring.kind)
-        expect Set.of(kinds).size == kinds.size
-
-        // One that holds a weaker level's tangle, or an unmarked one, may have only its witness.
-        expect not kinds.is_empty() or tangle.has_any(already_tangled)
-      }
-
-      for tangle in tangles { already_tangled.add_all(tangle) }
+test "a cycle of a marked kind isn't forbidden at its level without the marks" (seed: u64) {
+  for history in samples(seed, has_marks: true) {
+    unmarked = reference_for(history)
+    for ring in reported_rings(history, has_marks: true) {
+      expect not unmarked.forbids(ring.transactions, ring.kind.level)
     }
   }
 }
 
 test "settling as aborted gives the report that recording an abort would have" (seed: u64) {
-  for history in marked_samples(seed) {
+  for history in samples(seed, has_marks: true) {
     var all = copy history.transactions
     for number, edit transaction in all {
       if history.settlement(number) is some(:aborted) { transaction.outcome = :aborted }
@@ -238,7 +214,7 @@ test "settling as aborted gives the report that recording an abort would have" (
 test "a description says how a transaction was settled exactly if its other lines name it" (
   seed: u64,
 ) {
-  for history in marked_samples(seed) {
+  for history in samples(seed, has_marks: true) {
     for found in check(history, :strict_serializable) {
       lines = describe(history, found).lines().map(line => Text(line.trim()))
       others = lines.filter(line => not line.contains("settled"))
@@ -253,7 +229,7 @@ test "a description says how a transaction was settled exactly if its other line
 
 test "no description quotes more than eight values of a list, whatever it repeats" (seed: u64) {
   var rng = random.new(seed)
-  for sample in marked_samples(seed) {
+  for sample in samples(seed, has_marks: true) {
     history = with_repeats(edit rng, sample)
     for found in check(history, :strict_serializable) {
       for quote in describe(history, found).split('[').list()[1..] {

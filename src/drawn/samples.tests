@@ -7,24 +7,17 @@ import ./short { short_history }
 import ./variations { settled_at_random, with_replies_lost }
 import ./wiring { tangled_history }
 
-pub fn samples(seed: u64) -> List<History<Text>> {
+pub fn samples(seed: u64, has_marks: Bool) -> List<History<Text>> {
   var rng = random.new(seed)
-  short = List.filled_by(10, round => short_history(edit rng, round % 2 == 0))
-  tangled = List.filled_by(5, _ => tangled_history(edit rng))
-  plain = short + [long_history(edit rng, 120)]
-  tangled + also_settled(edit rng, plain) + mostly_timed_out(edit rng, tangled + plain)
-}
-
-pub fn marked_samples(seed: u64) -> List<History<Text>> {
-  var rng = random.new(seed)
-  short = List.filled_by(15, round => short_history(edit rng, round % 2 == 0, has_marks: true))
+  (short_count, long_size) = if has_marks { (15, 80) } else { (10, 120) }
+  short = List.filled_by(short_count, round => short_history(edit rng, round % 2 == 0, has_marks))
   tangled = List.filled_by(5, _ => {
     var all = copy tangled_history(edit rng).transactions
-    add_marks(edit rng, edit all, clients: 3, disorder: 0.1)
+    if has_marks { add_marks(edit rng, edit all, clients: 3, disorder: 0.1) }
     recorded(all)
   })
 
-  plain = short + [long_history(edit rng, 80, has_marks: true)]
+  plain = short + [long_history(edit rng, long_size, has_marks)]
   tangled + also_settled(edit rng, plain) + mostly_timed_out(edit rng, tangled + plain)
 }
 
