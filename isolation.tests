@@ -130,7 +130,7 @@ test "a shortcut isn't taken if it would make the anomaly milder" {
   expect found.kind is :read_skew and found.witness.evidence is :cycle([_, _, _])
 }
 
-test "nor if the miss that would make it milder is on only one side of it" {
+test "a shortcut isn't taken if a miss on just one side of it would make the anomaly milder" {
   // The cycle is 0, 1, 2, 3, and 0 also missed 2. The cycle's own miss is into 0, or out of 2.
   history = history_of(
     each("a+1 d= e+1; a=1 b+1; b=1 d+1 c+1; c=1 e=", "a+1 d= e=1; a=1 b+1; b=1 d+1 c=; c+1 e+1")

@@ -25,7 +25,7 @@ test "a read is held to every earlier turn, and not just the last" {
     == [Evidence.went_back(op(2), op(0), op(1)), :went_back(op(4), op(0), op(1))]
 }
 
-test "but not to its own turn, or to one that wasn't acknowledged" {
+test "a read isn't held to its own turn's reads, or to those of a turn that wasn't acknowledged" {
   expect report_of("x+1; 1#1 x=1 x=", :read_committed).is_empty()
   expect report_of("x+1; 1#1 x=1 y+2 timed_out; y=2; 1#2 x=", each(Level.all)).is_empty()
 }

@@ -46,12 +46,12 @@ test "a settlement counts against a transaction that's added later" {
   expect by_level(history) == ["", "lost_update", "lost_update", "lost_update"]
 }
 
-test "a read by one that's settled as committed shows that another committed" {
+test "a read by a transaction that's settled as committed shows that another committed" {
   expect found_in("x=9 y+1 timed_out; y=1 settled:committed") == "garbage_read"
   expect found_in("x=9 y+1 timed_out; y=1 settled:aborted") == ""
 }
 
-test "nothing follows one that's settled as committed, since it may have committed late" {
+test "nothing follows a transaction that's settled as committed, since it may have done so late" {
   text = each(
     "x+1 1..2 settled:committed; x= 3..4",
     "1#1 x+1 settled:committed; 1#2 x=",
@@ -65,7 +65,7 @@ test "nothing follows one that's settled as committed, since it may have committ
   expect found_in(text) == ""
 }
 
-test "but it follows others, by its span and by its mark" {
+test "a transaction that's settled as committed follows others, by its span and by its mark" {
   expect found_in("x+1 1..2; x= 3..4 settled:committed") == "stale_read"
   expect found_in("1#1 x+1; 1#2 x= settled:committed") == "missed_own_commit"
   expect found_in("x+1; 1#1 x=1; 1#2 x= settled:committed") == "non_monotonic_read"

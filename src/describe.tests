@@ -184,7 +184,7 @@ test "a description says how each settled transaction that it names was settled"
     """
 }
 
-test "so it does for one whose read only shows that another committed" {
+test "a description gives the settlement of a reader that only shows that another committed" {
   expect described("x=9 y+1 timed_out; y=1 settled:committed") == """
     garbage read, which read committed forbids:
       T0 read x as [9], which has 9, though nobody appended it.

@@ -32,7 +32,7 @@ test "a timed-out append is owed once a transaction that isn't final has read it
     == [Evidence.lost(op(3), op(0), op(2))]
 }
 
-test "so are all of its transaction's others, so half of a commit can't vanish" {
+test "every append of a timed-out commit is owed once any was read, so half of it can't vanish" {
   (ending, level) = (each("timed_out", "settled:committed"), each(Level.all))
   expect report_of("x+1 y+2 {ending}; x=1; x=1 final; y= final", level)
     == [Evidence.lost(op(3), op(0, 1), op(1))]
@@ -40,7 +40,7 @@ test "so are all of its transaction's others, so half of a commit can't vanish" 
     == [Evidence.lost(op(2), op(0), op(1))]
 }
 
-test "but none is if it's settled as aborted, or may have committed between two final reads" {
+test "a timeout loses nothing if it's settled as aborted, or may commit between two final reads" {
   level = each(Level.all)
   expect report_of("x+1 y+2 settled:aborted; x=1; x=1 final; y= final", level)
     == [Evidence.bad_read(op(1), :aborted(op(0))), :bad_read(op(2), :aborted(op(0)))]
@@ -63,7 +63,7 @@ test "a final read that disagrees with another still shows a loss" {
     == [Evidence.lost(op(3), op(0), none), :disagreement(op(3), op(2), op(1), op(0))]
 }
 
-test "so does one that's flawed, though its list is as long as it should be" {
+test "a flawed final read still shows a loss, though its list is as long as it should be" {
   expect report_of("x+1; x+2; final x=2,2", each(Level.all))
     == [Evidence.lost(op(2), op(0), none), :bad_read(op(2), :duplicate(2))]
 }

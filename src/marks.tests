@@ -41,7 +41,7 @@ test "a cycle that's forbidden without the marks is reported once, under its own
   expect found_in("1#1 x+1 1..2; 1#2 3..4; x= 5..6") == "stale_read"
 }
 
-test "one that the marks make graver is reported under both names" {
+test "a cycle that the marks make graver is reported under both names" {
   expect found_in("1#1 x+1 1..2; 1#2 x+2 3..4; x=2,1") == "causal_cycle time_travel"
   expect found_in("1#1 x= y=1; 1#2 x+1; y+1 x=1") == "causal_cycle read_skew"
 }
@@ -51,7 +51,7 @@ test "a read that lacks what its mark promises still makes the cycles that need 
   expect found_in("1#1 x+1 1..2; 1#2 x= 3..4") == "missed_own_commit stale_read"
 }
 
-test "but it shows no order to the cycles that do" {
+test "a read that lacks what its mark promises shows no order to the cycles that need marks" {
   expect found_in("1#1 x+1; 1#2 x+2; final x=2,1") == "causal_cycle"
   expect found_in("1#1 x+1; 1#2 x+2; x+3; final x=2,1") == "lost_append"
   expect found_in("1#1 x+1; 1#2 x+2; 2#1 x+3; 2#2 x=2,1") == "missed_own_commit"

@@ -62,12 +62,12 @@ test "many readers that miss many writers don't need an edge for each pair" {
   expect built.graph.targets.size <= 4 * 600
 }
 
-test "nor do many transactions that finish before many others begin" {
+test "many transactions that finish before many others begin don't need an edge for each pair" {
   history = history_of(List.filled(300, "1..2; 3..4").join(";"))
   expect precedence_in(history, :strict_serializable).graph.targets.size <= 3 * 600
 }
 
-test "nor do many turns of one client, and many final transactions" {
+test "many turns of one client, and many final transactions, don't need an edge for each pair" {
   history = history_of(List.filled_by(300, n => "1#{n}; final").join(";"))
   expect precedence_in(history, each(Level.all)).graph.targets.size <= 3 * 600
 }

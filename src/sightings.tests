@@ -11,7 +11,7 @@ test "a timed-out reader that committed shows that its writer did, which can clo
   expect report_of(pair, level).is_empty()
 }
 
-test "the writer is then held to its reads, unless the reader is settled as aborted" {
+test "a writer that a chain leads to is held to its reads, unless a reader on the chain aborted" {
   level = each(Level.all)
   expect report_of("x+1 z=9 timed_out; x=1 y+2 timed_out; y=2", level)
     == [Evidence.bad_read(op(0, 1), :garbage(9))]
@@ -19,7 +19,7 @@ test "the writer is then held to its reads, unless the reader is settled as abor
     == [Evidence.bad_read(op(2), :aborted(op(1, 1)))]
 }
 
-test "the writer committed before the final reads if the reader did" {
+test "a timed-out writer committed before the final reads if its timed-out reader did" {
   (ending, level) = (each("timed_out", "settled:committed"), each(Level.all))
   pair = "x+1 timed_out; x=1 y+2 {ending}"
   expect report_of("{pair}; y=2; x= final; y=2 final", level)

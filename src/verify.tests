@@ -105,7 +105,7 @@ test "a broken chain is rejected" {
   expect not accepts(broken, garbage, [of_first, of_second])
 }
 
-test "so is a circular one" {
+test "a circular chain is rejected" {
   expect not accepts("x+1 z=9 x=1 timed_out", garbage, [Sighting { read: op(0, 2), append: op(0) }])
   back = Sighting { read: op(0, 2), append: op(1, 1) }
   ending = each("timed_out", "settled:committed")

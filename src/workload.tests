@@ -209,7 +209,7 @@ test "with any adequate source, each choice follows the options, whatever came b
   expect_fair(plans_from(adequate.source(seed), options, 4000), options)
 }
 
-test "so do the first plans of many workloads" (adequate: Adequate, seed: u64) {
+test "the first plans of many workloads follow the options" (adequate: Adequate, seed: u64) {
   var source = adequate.source(seed)
   plans = List.filled_by(2000, _ => {
     var workload = Workload<Int>.new(key_number, lasting_keys)
