@@ -5,13 +5,10 @@ import isolation { Level, Op, Options, Span, Transaction, Workload }
 import random
 import ../demo/game { Game }
 import ../demo/players { play }
-import ./support/timing {
-  Expected, committed, ending, large_size, one, padder, padding, time_check, up_to,
+import ./support/shapes {
+  bad_readers_in_one_list, committed, ending, key_of, one, padder, padding, ring, up_to,
 }
-
-fn ring(count: Size) -> List<Transaction<Int>> {
-  committed(count, n => [:read(n, []), :append((n + 1) % count, 1)])
-}
+import ./support/timing { Expected, large_size, time_check }
 
 fn time_the_demo() {
   for (level, expected) in [
@@ -83,7 +80,7 @@ fn time_inference() {
 }
 
 fn time_cycles() {
-  time_check("one cycle through everything", :only(:write_skew), ring)
+  time_check("one cycle through everything", :only(:write_skew), count => ring(:committed, count))
 
   time_check("every update is lost", :only(:lost_update), count => {
     committed(count, n => [:read(0, []), :append(0, n)])
@@ -113,8 +110,6 @@ fn time_cycles() {
     committed(count, n => [:append(0, n)]) + one([:read(0, []), :read(0, up_to(count))])
   })
 }
-
-fn key_of(number: Int) -> Int { number }
 
 // Runs a workload that only appends, to keys that never change, and then reads each key. The store
 // runs four transactions at a time, and each key commits them in an order of its own.
@@ -150,11 +145,11 @@ fn time_witnesses() {
   })
 
   garbage = Expected.exactly(large_size(), :garbage_read)
-  time_check("one long list shows that every bad reader committed", garbage, count => {
-    padder(count)
-      + ending(:timed_out, count, n => [:append(0, n), :read(1, [7])])
-      + one([:read(0, padding(count) + up_to(count))])
-  })
+  time_check(
+    "one long list shows that every bad reader committed",
+    garbage,
+    bad_readers_in_one_list,
+  )
 
   disagreements = Expected.exactly(large_size() + 1, :incompatible_order)
   time_check("every disagreement rests on an append that's repeated", disagreements, count => {

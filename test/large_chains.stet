@@ -1,7 +1,8 @@
 // Does what large.stet does, for chains of reads through timed-out transactions. It takes the same
 // argument.
-import isolation { Mark, Op, Transaction }
-import ./support/timing { Expected, ending, large_size, one, time_check, up_to }
+import isolation { Op, Transaction }
+import ./support/shapes { ending, finals, one, up_to }
+import ./support/timing { Expected, large_size, time_check }
 
 // Each transaction reads the one before it and does `step`. The last reader is acknowledged.
 fn chain(count: Size, step: fn(Int) -> Op<Int>) -> List<Transaction<Int>> {
@@ -22,9 +23,7 @@ fn garbage(_n: Int) -> Op<Int> { :read(-1, [7]) }
 
 fn lost(n: Int) -> Op<Int> { :append(-1, n) }
 
-fn final_read() -> List<Transaction<Int>> {
-  [Transaction { ops: [:read(-1, [])], outcome: :committed, mark: Mark.final }]
-}
+const final_read = finals(one([:read(-1, [])]))
 
 fn main() {
   time_check("one chain through every bad reader", :all_of(8, :garbage_read), count => {
@@ -32,14 +31,14 @@ fn main() {
   })
 
   time_check("one chain through every loss, recorded backward", :all_of(8, :lost_append), count => {
-    chain(count, lost).reversed() + final_read()
+    chain(count, lost).reversed() + final_read
   })
 
   all_bad = Expected.all_of(large_size(), :garbage_read)
   time_check("every bad reader ends a chain of eight", all_bad, count => fan(count, garbage))
 
   all_lost = Expected.all_of(large_size(), :lost_append)
-  time_check("every loss ends a chain of eight", all_lost, count => fan(count, lost) + final_read())
+  time_check("every loss ends a chain of eight", all_lost, count => fan(count, lost) + final_read)
 
   time_check("one cycle through every chain", :only(:circular_information_flow), count => {
     List.filled_by(count, n => Transaction<Int> {

@@ -1,13 +1,12 @@
 // Checks a million transactions that conflict on a few keys, and fails if that takes a minute.
 import isolation { History, Kind, Level, Options, Plan, Span, Transaction, Workload, check }
 import random
+import ./support/shapes { key_of }
 
 const count = 1_000_000
 
 data WrongKinds { name: Text, kinds: Text }
 data TooSlow { name: Text, time: Duration }
-
-fn key_of(number: Int) -> Int { number }
 
 // The store keeps nothing, so a read has only its own transaction's appends.
 fn run(plan: Plan<Int>, number: Int) -> Transaction<Int> {

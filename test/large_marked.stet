@@ -2,18 +2,8 @@
 import isolation { Level, Mark, Op, Transaction }
 import ../demo/game { Game }
 import ../demo/players { play }
-import ./support/timing {
-  Expected, committed, ending, large_size, one, padder, padding, time_check, up_to,
-}
-
-fn marked<K>(take all: List<Transaction<K>>, mark_of: fn(Int) -> Mark) -> List<Transaction<K>> {
-  for n, edit transaction in all { transaction.mark = mark_of(n) }
-  all
-}
-
-fn finals(take all: List<Transaction<Int>>) -> List<Transaction<Int>> {
-  marked(all, _ => Mark.final)
-}
+import ./support/shapes { committed, ending, finals, marked, one, padder, padding, up_to }
+import ./support/timing { Expected, large_size, time_check }
 
 fn one_client(take all: List<Transaction<Int>>) -> List<Transaction<Int>> {
   marked(all, n => Mark.turn(1, n))

@@ -1,5 +1,5 @@
-// Times a shape of history at two sizes, and has the pieces that shapes are made of.
-import isolation { Anomaly, History, Kind, Op, Outcome, Settlement, Transaction, check, describe }
+// Times a shape of history at two sizes.
+import isolation { Anomaly, History, Kind, Settlement, Transaction, check, describe }
 
 // A large history is compared with this many small ones. In linear time the two would take equally
 // long, and in quadratic time the large one would take this many times as long.
@@ -96,29 +96,4 @@ fn summary(anomalies: [Anomaly]) -> Text {
   sizes =
     anomalies.map(found => if found.witness.evidence is :cycle(steps) { steps.size } else { 0 })
   "{anomalies.size} anomalies, cycles of up to {sizes.max() else 0}"
-}
-
-pub fn ending(
-  outcome: Outcome,
-  count: Size,
-  ops_of: fn(Int) -> List<Op<Int>>,
-) -> List<Transaction<Int>> {
-  List.filled_by(count, n => Transaction { ops: ops_of(n), outcome })
-}
-
-pub fn committed(count: Size, ops_of: fn(Int) -> List<Op<Int>>) -> List<Transaction<Int>> {
-  ending(:committed, count, ops_of)
-}
-
-pub fn one(take ops: List<Op<Int>>) -> List<Transaction<Int>> {
-  [Transaction { ops, outcome: :committed }]
-}
-
-pub fn up_to(count: Size) -> List<Int> { List.filled_by(count, n => n) }
-
-// What a key's list begins with, so that the values that witnesses cite are far along it.
-pub fn padding(count: Size) -> List<Int> { List.filled_by(4 * count, n => -1 - n) }
-
-pub fn padder(count: Size) -> List<Transaction<Int>> {
-  one(padding(count).map(value => Op<Int>.append(0, value)))
 }
