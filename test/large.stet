@@ -5,10 +5,11 @@ import isolation { Level, Op, Options, Span, Transaction, Workload }
 import random
 import ../demo/game { Game }
 import ../demo/players { play }
+import ./support/expected { Expected }
 import ./support/shapes {
   bad_readers_in_one_list, committed, ending, key_of, one, padder, padding, ring, up_to,
 }
-import ./support/timing { Expected, large_size, time_check }
+import ./support/timing { expect_linear, large_size }
 
 fn time_the_demo() {
   for (level, expected) in [
@@ -17,7 +18,7 @@ fn time_the_demo() {
     (:serializable, :including(:stale_read)),
     (:strict_serializable, :clean),
   ] {
-    time_check("the demo's store at {level}", expected, count => {
+    expect_linear("the demo's store at {level}", expected, count => {
       play(Game.new(level), count, seed: 1).transactions
     })
   }
@@ -25,79 +26,88 @@ fn time_the_demo() {
 
 // These have no cycles, whose searches take long enough to hide a slow step of the inference.
 fn time_inference() {
-  time_check("every reader misses every writer", :clean, count => {
+  expect_linear("every reader misses every writer", :clean, count => {
     committed(count, n => if n % 2 == 0 { [:read(0, [])] } else { [:append(0, n)] })
   })
 
-  disagreements = Expected.exactly(large_size() - 1, :incompatible_order)
-  time_check("every read disagrees with one long list", disagreements, count => {
+  // T0 reads its own append twice, and T1 agrees with the long list.
+  disagreements = Expected.exactly([(1, :duplicate_value), (large_size() - 2, :incompatible_order)])
+  expect_linear("every read disagrees with one long list", disagreements, count => {
     committed(count, n => [:append(0, n), :read(0, [max(n - 1, 0), n])])
       + one([:read(0, up_to(count))])
   })
 
-  time_check("two long lists differ at the end", :only(:incompatible_order), count => {
+  expect_linear("two long lists differ at the end", :only(:incompatible_order), count => {
     committed(count + 1, n => [:append(0, n)])
       + one([:read(0, up_to(count))])
       + one([:read(0, up_to(count - 1) + [count])])
   })
 
-  time_check("many short reads agree with one long list", :clean, count => {
+  expect_linear("many short reads agree with one long list", :clean, count => {
     committed(count, n => [:append(0, n)])
       + committed(count, n => [:read(0, up_to(n % 3))])
       + one([:read(0, up_to(count))])
   })
 
-  time_check("one long list shows that every writer committed", :clean, count => {
+  expect_linear("one long list shows that every writer committed", :clean, count => {
     ending(:timed_out, count, n => [:append(0, n)]) + one([:read(0, up_to(count))])
   })
 
-  time_check("many reads leave every writer in doubt", :clean, count => {
+  expect_linear("many reads leave every writer in doubt", :clean, count => {
     one([:append(0, -1)])
       + ending(:timed_out, count, n => [:append(0, n)])
       + committed(count, _ => [:read(0, [-1])])
   })
 
-  time_check("one transaction makes a whole long list", :clean, count => {
+  expect_linear("one transaction makes a whole long list", :clean, count => {
     read = Op<Int>.read(0, up_to(count))
     one(List.filled_by(count, n => Op<Int>.append(0, n)) + [read]) + one([read])
   })
 
-  time_check("own appends keep being missed", :exactly(large_size(), :missed_own_append), count => {
+  all_missed = Expected.all_of(large_size(), :missed_own_append)
+  expect_linear("own appends keep being missed", all_missed, count => {
     one(up_to(count).flat_map(n => [Op<Int>.append(0, n), :read(0, [])]))
   })
 
-  time_check("one transaction reads every key", :clean, count => {
+  expect_linear("one transaction reads every key", :clean, count => {
     committed(count, n => [:append(n, 1)]) + one(List.filled_by(count, n => Op<Int>.read(n, [1])))
   })
 
-  time_check("transactions follow each other in time, and are recorded backward", :clean, count => {
-    List.filled_by(count, n => Transaction<Int> {
-      ops: [:append(0, n)],
-      outcome: :committed,
-      span: Span { started: -n, finished: -n },
-    })
-  })
+  expect_linear(
+    "transactions follow each other in time, and are recorded backward",
+    :clean,
+    count => {
+      List.filled_by(count, n => Transaction<Int> {
+        ops: [:append(0, n)],
+        outcome: :committed,
+        span: Span { started: -n, finished: -n },
+      })
+    },
+  )
 }
 
 fn time_cycles() {
-  time_check("one cycle through everything", :only(:write_skew), count => ring(:committed, count))
+  expect_linear(
+    "one cycle through everything",
+    :only(:write_skew),
+    count => ring(:committed, count),
+  )
 
-  time_check("every update is lost", :only(:lost_update), count => {
+  expect_linear("every update is lost", :only(:lost_update), count => {
     committed(count, n => [:read(0, []), :append(0, n)])
   })
 
-  time_check(
-    "each pair is a tangle of its own",
-    :exactly(large_size() / 2, :lost_update),
-    count => { committed(count, n => [:read(n / 2, []), :append(n / 2, n)]) },
-  )
+  lost_updates = Expected.all_of(large_size() / 2, :lost_update)
+  expect_linear("each pair is a tangle of its own", lost_updates, count => {
+    committed(count, n => [:read(n / 2, []), :append(n / 2, n)])
+  })
 
-  time_check("one transaction conflicts with all the rest", :only(:lost_update), count => {
+  expect_linear("one transaction conflicts with all the rest", :only(:lost_update), count => {
     committed(count, n => [:read(n, []), :append(n, 1)])
       + one(up_to(count).flat_map(n => [Op<Int>.read(n, []), :append(n, 2)]))
   })
 
-  time_check("the last transaction in time misses the first", :only(:stale_read), count => {
+  expect_linear("the last transaction in time misses the first", :only(:stale_read), count => {
     List.filled_by(count, n => Transaction<Int> {
       ops: if n < count - 1 { [:append(n, 1)] } else { [:read(0, [])] },
       outcome: :committed,
@@ -106,7 +116,7 @@ fn time_cycles() {
     })
   })
 
-  time_check("one long list, read before and after", :only(:read_skew), count => {
+  expect_linear("one long list, read before and after", :only(:read_skew), count => {
     committed(count, n => [:append(0, n)]) + one([:read(0, []), :read(0, up_to(count))])
   })
 }
@@ -137,36 +147,37 @@ fn sharded(count: Size, live_keys: Int, timeout_rate: F64) -> List<Transaction<I
 
 // In these, one long list is cited over and over.
 fn time_witnesses() {
-  write_cycles = Expected.exactly(large_size() / 2, :write_cycle)
-  time_check("two last reads disagree about each pair of writers", write_cycles, count => {
+  write_cycles = Expected.all_of(large_size() / 2, :write_cycle)
+  expect_linear("two last reads disagree about each pair of writers", write_cycles, count => {
     padder(count)
       + committed(count, n => [:append(0, n), :append(1, n)])
       + one([:read(0, padding(count) + up_to(count)), :read(1, up_to(count).map(n => n ^ 1))])
   })
 
-  garbage = Expected.exactly(large_size(), :garbage_read)
-  time_check(
+  garbage = Expected.all_of(large_size(), :garbage_read)
+  expect_linear(
     "one long list shows that every bad reader committed",
     garbage,
     bad_readers_in_one_list,
   )
 
-  disagreements = Expected.exactly(large_size() + 1, :incompatible_order)
-  time_check("every disagreement rests on an append that's repeated", disagreements, count => {
+  disagreements = Expected.exactly([(1, :duplicate_value), (large_size(), :incompatible_order)])
+  expect_linear("every disagreement rests on an append that's repeated", disagreements, count => {
     committed(3, n => [:append(1, n + 1)])
       + ending(:timed_out, 1, _ => [:read(1, [1, 2]), :append(0, 4)])
       + one([:read(0, List.filled(count, 4))])
       + committed(count, _ => [:read(1, [3])])
   })
 
-  time_check("so does every bad read", :exactly(large_size() + 1, :garbage_read), count => {
+  bad_reads = Expected.exactly([(large_size(), :garbage_read), (1, :duplicate_value)])
+  expect_linear("every bad read rests on an append that's repeated", bad_reads, count => {
     ending(:timed_out, 1, _ => [Op<Int>.append(0, 1)] + List.filled(count, Op<Int>.read(1, [7])))
       + one([:read(0, List.filled(count, 1))])
   })
 
   for (keys, timeout_rate) in [(2, 0.0), (2, 0.5), (8, 0.1)] {
     name = "a store with {keys} shards, and {timeout_rate} of its replies lost"
-    time_check(name, :including(:write_cycle), count => sharded(count, keys, timeout_rate))
+    expect_linear(name, :including(:write_cycle), count => sharded(count, keys, timeout_rate))
   }
 }
 

@@ -1,12 +1,11 @@
 // Checks a million transactions that conflict on a few keys, and fails if that takes a minute.
-import isolation { History, Kind, Level, Options, Plan, Span, Transaction, Workload, check }
+import isolation { History, Options, Plan, Span, Transaction, Workload }
 import random
+import ./support/expected { Expected }
 import ./support/shapes { key_of }
+import ./support/timing { expect_checked_within }
 
 const count = 1_000_000
-
-data WrongKinds { name: Text, kinds: Text }
-data TooSlow { name: Text, time: Duration }
 
 // The store keeps nothing, so a read has only its own transaction's appends.
 fn run(plan: Plan<Int>, number: Int) -> Transaction<Int> {
@@ -41,19 +40,8 @@ fn three_keys() -> History<Int> {
   history
 }
 
-fn time_check(name: Str, history: History<Int>, level: Level, expected: [Kind]) {
-  start = Clock.monotonic()
-  kinds = check(history, level).map(found => found.kind)
-  time = Clock.monotonic() - start
-  Console.print("{name}: {time}")
-  if kinds != expected {
-    fail WrongKinds { name, kinds: kinds.map(kind => kind.name).join(" ") }
-  }
-
-  if time > 1m { fail TooSlow { name, time } }
-}
-
 fn main() {
-  time_check("one key", one_key(), :strict_serializable, [:lost_update, :stale_read])
-  time_check("three keys", three_keys(), :serializable, [:write_skew])
+  both = Expected.exactly([(1, :lost_update), (1, :stale_read)])
+  expect_checked_within(1m, "one key", both, one_key(), :strict_serializable)
+  expect_checked_within(1m, "three keys", :only(:write_skew), three_keys(), :serializable)
 }

@@ -2,7 +2,7 @@
 // takes the same argument.
 import isolation { Mark, Op, Outcome, Span, Transaction }
 import random { Rng }
-import ./support/timing { time_check }
+import ./support/timing { expect_linear }
 
 // The store froze when each list had `kept` values, so every read returns those. With no `clients`,
 // there are no marks.
@@ -53,6 +53,6 @@ fn main() {
   for seed in 0..40 {
     var rng = random.new(u64(seed))
     shape = draw_shape(edit rng)
-    time_check("the shape of seed {seed}", :anything, count => shape.transactions(count))
+    expect_linear("the shape of seed {seed}", :anything, count => shape.transactions(count))
   }
 }

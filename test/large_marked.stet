@@ -2,8 +2,9 @@
 import isolation { Level, Mark, Op, Transaction }
 import ../demo/game { Game }
 import ../demo/players { play }
+import ./support/expected { Expected }
 import ./support/shapes { committed, ending, finals, marked, one, padder, padding, up_to }
-import ./support/timing { Expected, large_size, time_check }
+import ./support/timing { expect_linear, large_size }
 
 fn one_client(take all: List<Transaction<Int>>) -> List<Transaction<Int>> {
   marked(all, n => Mark.turn(1, n))
@@ -11,28 +12,28 @@ fn one_client(take all: List<Transaction<Int>>) -> List<Transaction<Int>> {
 
 fn time_final_reads() {
   all_lost = Expected.all_of(large_size(), :lost_append)
-  time_check("every final read lacks every client's append", all_lost, count => {
+  expect_linear("every final read lacks every client's append", all_lost, count => {
     marked(committed(count, n => [:append(0, n)]), n => Mark.turn(n, 1))
       + finals(committed(count, _ => [:read(0, [])]))
   })
 
-  time_check("one long list has all the timed-out appends that are lost", all_lost, count => {
+  expect_linear("one long list has all the timed-out appends that are lost", all_lost, count => {
     ending(:timed_out, count, n => [:append(0, n)])
       + one([:read(0, up_to(count))])
       + finals(committed(count, _ => [:read(0, [])]))
   })
 
-  time_check("one long final read lacks every append", all_lost, count => {
+  expect_linear("one long final read lacks every append", all_lost, count => {
     padder(count) + committed(count, n => [:append(0, n)]) + finals(one([:read(0, padding(count))]))
   })
 
-  time_check("one long list has the other half of every commit that's lost", all_lost, count => {
+  expect_linear("one long list has the other half of every commit that's lost", all_lost, count => {
     ending(:timed_out, count, n => [:append(1, n), :append(0, n)])
       + one([:read(0, up_to(count))])
       + finals(committed(count, _ => [:read(1, [])]))
   })
 
-  time_check(
+  expect_linear(
     "one long transaction is lost, but for its last append",
     :only(:lost_append),
     count => {
@@ -42,14 +43,14 @@ fn time_final_reads() {
     },
   )
 
-  time_check("every final read is on a cycle", :only(:stale_snapshot), count => {
+  expect_linear("every final read is on a cycle", :only(:stale_snapshot), count => {
     ending(:timed_out, 1, _ => [:append(0, -1), :append(1, 1)])
       + one([:append(0, 0)])
       + committed(count, _ => [:read(2, [])])
       + finals(one([:read(0, [-1, 0])]) + committed(count, _ => [:read(1, [])]))
   })
 
-  time_check("so is every writer of one long list", :only(:stale_snapshot), count => {
+  expect_linear("every writer of one long list is on a cycle", :only(:stale_snapshot), count => {
     ending(:timed_out, 1, _ => [:append(0, -1), :append(1, 1)])
       + committed(count, n => [:append(0, n)])
       + finals(one([:read(0, [-1] + up_to(count))]) + committed(count, _ => [:read(1, [])]))
@@ -57,7 +58,7 @@ fn time_final_reads() {
 }
 
 fn time_clients() {
-  time_check(
+  expect_linear(
     "one client keeps missing its commits",
     :all_of(large_size(), :missed_own_commit),
     count => {
@@ -65,7 +66,7 @@ fn time_clients() {
     },
   )
 
-  time_check(
+  expect_linear(
     "one client keeps going back on a long list",
     :all_of(large_size(), :non_monotonic_read),
     count => {
@@ -74,17 +75,17 @@ fn time_clients() {
     },
   )
 
-  time_check("one cycle through all of a client's turns", :only(:causal_cycle), count => {
+  expect_linear("one cycle through all of a client's turns", :only(:causal_cycle), count => {
     one_client(one([:read(0, [count - 1])]) + committed(count, n => [:append(count - 1 - n, n)]))
   })
 
-  time_check("one cycle through every client", :only(:stale_snapshot), count => {
+  expect_linear("one cycle through every client", :only(:stale_snapshot), count => {
     turns =
       committed(count, n => if n % 2 == 0 { [:append(n, 1)] } else { [:read((n + 1) % count, [])] })
     marked(turns, n => Mark.turn(n / 2, n))
   })
 
-  time_check(
+  expect_linear(
     "each client is a tangle of its own",
     :all_of(large_size() / 2, :causal_cycle),
     count => {
@@ -97,7 +98,7 @@ fn time_clients() {
     (Level.serializable, Expected.including(:missed_own_commit)),
     (:strict_serializable, :clean),
   ] {
-    time_check("the demo's store at {level}, with clients", expected, count => {
+    expect_linear("the demo's store at {level}, with clients", expected, count => {
       with_clients(play(Game.new(level), count, seed: 1).transactions)
     })
   }

@@ -1,5 +1,6 @@
-// Times a shape of history at two sizes.
-import isolation { Anomaly, History, Kind, Settlement, Transaction, check, describe }
+// Times the package on large histories, and fails if it's slow or its report is wrong.
+import isolation { Anomaly, History, Level, Settlement, Transaction, check, describe }
+import ./expected { Expected }
 
 // A large history is compared with this many small ones. In linear time the two would take equally
 // long, and in quadratic time the large one would take this many times as long.
@@ -11,29 +12,8 @@ const max_slowdown = 10.0
 // A busy machine can spoil one measurement, but quadratic code is slow every time.
 const max_tries = 3
 
-pub data Unexpected { name: Text, kinds: Text, count: Size }
 pub data NotLinear { name: Text, slowdown: F64 }
-
-// No anomalies, or just one, or a number of them that include a kind, or that are all of it.
-// With `anything`, only the time is judged.
-pub type Expected =
-  | clean
-  | only(Kind)
-  | exactly(Size, Kind)
-  | including(Kind)
-  | all_of(Size, Kind)
-  | anything
-
-fn is_met(expected: Expected, anomalies: [Anomaly]) -> Bool {
-  match expected {
-    :clean => anomalies.is_empty()
-    :only(kind) => anomalies is [found] and found.kind == kind
-    :exactly(count, kind) => anomalies.size == count and anomalies.any(found => found.kind == kind)
-    :all_of(count, kind) => anomalies.size == count and anomalies.all(found => found.kind == kind)
-    :anything => true
-    :including(kind) => anomalies.any(found => found.kind == kind)
-  }
-}
+pub data TooSlow { name: Text, time: Duration }
 
 pub fn large_size() -> Size { Env.args().first()?.to_int() else 100_000 }
 
@@ -60,9 +40,10 @@ fn run<K: Key + Copy + Owned + Shown>(
   Run { anomalies, until_checked, until_described: Clock.monotonic() - start }
 }
 
+// Compares one large history with many small ones of the same shape, at the strongest level.
 // `shape` makes about as many transactions as it's asked for, or as many steps of one. With
 // `settled_as`, all that timed out are settled once they're recorded.
-pub fn time_check<K: Key + Copy + Owned + Shown, E>(
+pub fn expect_linear<K: Key + Copy + Owned + Shown, E>(
   name: Str,
   expected: Expected,
   shape: fn(Size) -> List<Transaction<K>> fails E,
@@ -73,11 +54,7 @@ pub fn time_check<K: Key + Copy + Owned + Shown, E>(
   for _ in 0..max_tries {
     in_parts = List.filled_by(parts, _ => run(small, settled_as))
     Run { anomalies, until_checked, until_described } = run(large, settled_as)
-    if not is_met(expected, anomalies) {
-      kinds = Set.of(anomalies.map(found => Text(found.kind.name))).keys()
-      fail Unexpected { name, kinds: kinds.join(" "), count: anomalies.size }
-    }
-
+    expected.judge(name, anomalies)
     slowdown = max(
       until_checked.float_seconds() / in_parts.sum(part => part.until_checked.float_seconds()),
       until_described.float_seconds() / in_parts.sum(part => part.until_described.float_seconds()),
@@ -96,4 +73,20 @@ fn summary(anomalies: [Anomaly]) -> Text {
   sizes =
     anomalies.map(found => if found.witness.evidence is :cycle(steps) { steps.size } else { 0 })
   "{anomalies.size} anomalies, cycles of up to {sizes.max() else 0}"
+}
+
+// Times just the checking of one history.
+pub fn expect_checked_within(
+  limit: Duration,
+  name: Str,
+  expected: Expected,
+  history: History<Int>,
+  level: Level,
+) {
+  start = Clock.monotonic()
+  anomalies = check(history, level)
+  time = Clock.monotonic() - start
+  Console.print("{name}: {time}")
+  expected.judge(name, anomalies)
+  if time > limit { fail TooSlow { name, time } }
 }
