@@ -1,25 +1,37 @@
 #!/bin/sh
-# Runs README.md's "Testing a store" example, as it's shown and with a store that loses data.
+# Runs README.md's examples as they're shown, and the first with a store that loses data.
 set -eu
 mkdir -p tmp
 folder=$(mktemp -d tmp/readme-XXXXXX)
 trap 'rm -r "$folder"' EXIT
 
-# Prints what the example does, with one more statement just before its final reads.
-run_with() {
-  awk -v extra="$1" '
-    /^## / { in_section = ($0 == "## Testing a store") }
-    /^```/ { in_code = in_section && $0 == "```stet"; next }
-    in_code && /final_reads\(\)/ { print "  " extra }
-    in_code { sub("you/isolation", "isolation"); print }
-  ' README.md > "$folder/example.stet"
+# Prints a section's block of code or of text.
+block() {
+  awk -v heading="## $1" -v fence="\`\`\`$2" '
+    /^## / { in_section = ($0 == heading) }
+    /^```/ { in_block = in_section && $0 == fence; next }
+    in_block { print }
+  ' README.md
+}
+
+run() {
+  sed 's|you/isolation|isolation|' > "$folder/example.stet"
   stet run "$folder/example.stet"
+}
+
+# Prints what the first example does, with one more statement just before its final reads.
+run_with() {
+  block "Testing a store" stet |
+    awk -v extra="$1" '/final_reads\(\)/ { print "  " extra } { print }' | run
 }
 
 fail() {
   echo "$1" >&2
   exit 1
 }
+
+printed=$(block "Reading a report" stet | run)
+[ "$printed" = "$(block "Reading a report" text)" ] || fail "the write skew got: $printed"
 
 printed=$(run_with "")
 [ "$printed" = "0 anomalies" ] || fail "the sound store got: $printed"
