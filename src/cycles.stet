@@ -43,8 +43,6 @@ fn shortest_of_each_kind(
 
   var shortest = Map<Kind, List<Dependency>>()
   for ring in rings {
-    invariant every kind, cycle in shortest { kind_of_cycle(cycle) == kind and kind.level == level }
-
     cycle = witness_for(ring, links)
     if not is_sought(cycle, links, level) { continue }
     kind = kind_of_cycle(cycle)

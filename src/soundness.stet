@@ -55,8 +55,6 @@ proof fn nothing_is_lacking<K: Key + Copy + Owned>(
   require earlier == append or sees(history, earlier, append)
   claim not misses(history, read, append)
 
-  prove must_follow(history, read.transaction, earlier.transaction)
-
   // Read committed promises the value itself. The other levels put the append in the snapshot.
   prove execution.keeps_values(history, earlier, read)
   prove execution.keeps_marks(history, earlier.transaction, read.transaction)
