@@ -29,7 +29,8 @@ pub fn describe<K: Key + Copy + Owned + Shown>(history: History<K>, anomaly: Ano
 
 fn spaced(name: Str) -> Text { name.replace("_", " ") }
 
-fn add_evidence<K: Key + Copy + Owned + Shown>(
+// The parts of a description are inline, since their calls would add a few percent to a short one.
+inline fn add_evidence<K: Key + Copy + Owned + Shown>(
   edit lines: List<Text>,
   history: History<K>,
   witness: Witness,
@@ -61,7 +62,7 @@ fn add_evidence<K: Key + Copy + Owned + Shown>(
   }
 }
 
-fn add_chains<K: Key + Copy + Owned + Shown>(
+inline fn add_chains<K: Key + Copy + Owned + Shown>(
   edit lines: List<Text>,
   history: History<K>,
   witness: Witness,
@@ -75,7 +76,10 @@ fn add_chains<K: Key + Copy + Owned + Shown>(
 
 // A loss has the first read of its chain in its evidence, which doesn't say what that read saw. A
 // caller may have made the witness, so only the history can tell.
-fn first_sighting<K: Key + Copy + Owned>(history: History<K>, evidence: Evidence) -> Sighting? {
+inline fn first_sighting<K: Key + Copy + Owned>(
+  history: History<K>,
+  evidence: Evidence,
+) -> Sighting? {
   :lost(_, lost, some(read)) = evidence else return none
   Sighting { read, append: append_seen(history, read, lost) else panic("a verified loss was seen") }
 }
@@ -85,7 +89,7 @@ fn sighting_text<K: Key + Copy + Owned + Shown>(history: History<K>, sighting: S
   "T{append.transaction} timed out, but it committed: {reason_text(history, :saw(read, append))}."
 }
 
-fn add_settlements<K: Key + Copy + Owned>(
+inline fn add_settlements<K: Key + Copy + Owned>(
   edit lines: List<Text>,
   history: History<K>,
   witness: Witness,
